@@ -22,5 +22,16 @@ pub fn steps_between(a: Spot, b: Spot) -> Int {
 
 pub fn are_adjacent(a: Spot, b: Spot) -> Bool { steps_between(a, b) == 1 }
 
+pub fn neighbors(spot: Spot) -> List<Spot> {
+  claim every other: Spot { result.has(other) == are_adjacent(other, spot) }
+
+  var found = List<Spot>()
+  if row_of(spot) > 0 { found.push(spot - columns) }
+  if column_of(spot) > 0 { found.push(spot - 1) }
+  if column_of(spot) < columns - 1 { found.push(spot + 1) }
+  if row_of(spot) < rows - 1 { found.push(spot + columns) }
+  found
+}
+
 // A spot's name is its column's letter and its row's number, as in "C4".
 pub fn name_of(spot: Spot) -> Text { "{Char(u8(65 + column_of(spot)))}{row_of(spot) + 1}" }
