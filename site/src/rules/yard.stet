@@ -1,0 +1,146 @@
+// A garden with a dog and his bones in it. Only this file can change one.
+import json { Json }
+import ./choosing { Choice, Search }
+import ./garden { Garden }
+import ./grid { Spot }
+import ./memory { Memory, memorize }
+import ./plan { Plan }
+import ./walking { Distances }
+
+pub type Place = buried(Spot) | carried
+pub data Bone { place: Place, memory: Memory }
+
+// `wanted` is the index of the bone that's on his mind.
+pub type Yard {
+  pub readonly garden: Garden,
+  pub readonly bones: List<Bone>,
+  pub readonly wanted: Size,
+  pub readonly dog: Spot,
+  pub readonly home: Spot,
+}
+  claim @wanted < @bones.size
+  // No bone is ever built over, and the only one that he can carry is the one on his mind.
+  claim every i, bone in @bones {
+    if bone.place is :buried(spot) { @garden[spot] == :lawn } else { i == @wanted }
+  }
+  claim are_apart(@bones)
+
+pub Place is Json
+pub Bone is Json
+pub Yard is Json
+
+fn are_apart(bones: [Bone]) -> Bool {
+  for later in 0..bones.size {
+    for earlier in 0..later {
+      if bones[earlier].place == bones[later].place { return false }
+    }
+  }
+
+  true
+}
+
+pub fn Yard.new(plan: Plan) -> Yard {
+  claim result.bones.size == plan.bones.size
+
+  bones = plan.bones.map(spot => Bone { place: :buried(spot), memory: memorize(plan.garden, spot) })
+  if bones.is_empty()
+      or not are_apart(bones)
+      or plan.bones.any(spot => plan.garden[spot] != :lawn) {
+    panic("a plan needs bones, each under its own piece of lawn")
+  }
+
+  Yard { garden: plan.garden, bones, wanted: 0, dog: plan.home, home: plan.home }
+}
+
+pub fn Yard.is_carrying(self) -> Bool { @bones[@wanted].place == :carried }
+
+pub fn Yard.clues(self) -> Memory { @bones[@wanted].memory }
+
+pub fn Yard.bone_under(self, spot: Spot) -> Size? {
+  @bones.find_where(bone => bone.place == :buried(spot))
+}
+
+// He looks for a hiding place just as he looks for a bone, but he never buries one on another.
+pub fn Yard.search(self) -> Search {
+  claim result.garden == @garden and result.from == @dog
+  claim result.clues == @bones[@wanted].memory
+  claim every spot: Spot {
+    result.taken.has(spot)
+      == (@is_carrying() and any bone in @bones { bone.place == :buried(spot) })
+  }
+
+  var taken = List<Spot>()
+  for bone in @bones {
+    if @is_carrying() and bone.place is :buried(spot) { taken.push(spot) }
+  }
+
+  Search { garden: @garden, from: @dog, clues: @clues(), taken }
+}
+
+pub type Outcome = nothing | found | reburied
+pub data Dig { choice: Choice, outcome: Outcome }
+
+// The dog walks to the spot that he thinks best, and digs. It's none if he can't reach any lawn.
+pub fn Yard.dig(edit self) -> Dig? {
+  claim if result is some(dig) {
+    (old self).search().is_best(dig.choice) and @dog == dig.choice.goal
+  }
+
+  claim if result is none {
+    identical(self, old self) and every choice: Choice { not @search().allows(choice) }
+  }
+
+  claim only_the_dog_moved_bones(old self, self)
+  claim every spot: Spot {
+    @garden[spot] == (old @garden)[spot] or (spot == @dog and @garden[spot] == :hole)
+  }
+
+  choice = try @search().choose()
+  @dog = choice.goal
+  if @is_carrying() {
+    @bones[@wanted] = Bone { place: :buried(@dog), memory: memorize(@garden, @dog) }
+    return Dig { choice, outcome: :reburied }
+  }
+
+  found = @bone_under(@dog)
+  @garden[@dog] = :hole
+  @wanted = found else return Dig { choice, outcome: :nothing }
+  @bones[@wanted].place = :carried
+  Dig { choice, outcome: :found }
+}
+
+// There are as many bones as before. Each is where it was, or he has picked it up from under his
+// feet, or he has carried it to where he stands and buried it.
+pub spec fn only_the_dog_moved_bones(before: Yard, after: Yard) -> Bool {
+  after.bones.size == before.bones.size and every i, bone in before.bones {
+    (from, to) = (bone.place, after.bones[i].place)
+    from == to
+      or (from == :buried(after.dog) and to == :carried)
+      or (from == :carried and to == :buried(after.dog))
+  }
+}
+
+// Returns his walk back to the mat.
+pub fn Yard.go_home(edit self) -> List<Spot> {
+  claim identical(self, Yard { ..old self, dog: @home })
+  claim walking.is_walk(@garden, old @dog, result) and result.last() == @home
+
+  distances = Distances(@garden, @dog)
+  if distances.steps[@home] is none { panic("he can always go back the way he came") }
+  @dog = @home
+  distances.walk_to(@home)
+}
+
+// His mind moves on to the next bone, unless he still has one in his mouth.
+pub fn Yard.think_of_next_bone(edit self) {
+  claim identical(self, Yard { ..old self, wanted: @wanted })
+
+  if not @is_carrying() { @wanted = (@wanted + 1) % @bones.size }
+}
+
+pub fn Yard.grow_trees(edit self) {
+  claim identical(@bones, old @bones)
+  claim every spot: Spot { @garden[spot] == (old @garden)[spot].a_night_older() }
+
+  for edit tile in @garden { tile = tile.a_night_older() }
+}

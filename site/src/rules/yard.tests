@@ -1,0 +1,61 @@
+import ./helpers { at, yard_of }
+
+const twin_corners = """
+  K . . . . . . . . . .
+  @ . . . . R . . . . .
+  . . . P . . . 1 . R .
+  . . . . . . . P . . .
+  """
+
+fn next_dig(edit yard: Yard) -> Text {
+  dig = yard.dig() else return "nowhere"
+  "{grid.name_of(dig.choice.goal)} {dig.outcome.name}"
+}
+
+test "he's fooled by a look-alike, finds his bone, and hides it at the next best match" {
+  var yard = yard_of(twin_corners)
+  expect next_dig(edit yard) == "D2 nothing"
+  expect yard.bones[0].place == :buried(at("H3"))
+  expect next_dig(edit yard) == "H3 found"
+  expect yard.bones[0].place == :carried
+  expect next_dig(edit yard) == "H2 reburied"
+  expect yard.bones.map(bone => bone.place) == [:buried(at("H2"))]
+  expect ["D2", "H3", "H2"].map(name => yard.garden[at(name)]) == [:hole, :hole, :lawn]
+  expect yard.clues().map(clue => clue.words()) == ["two steps from a rose", "two steps from a pot"]
+}
+
+const two_bones = """
+  K . . . . . . . . . .
+  @ . 2 . . 1 . . . . .
+  . . P . . P . . P . .
+  """
+
+test "he takes another bone that he chances on, and doesn't bury it on top of the first" {
+  var yard = yard_of(two_bones)
+  yard.bones[0].memory.truncate(1)
+  yard.bones[1].memory.truncate(1)
+  expect next_dig(edit yard) == "C2 found"
+  expect next_dig(edit yard) == "I2 reburied"
+  expect yard.bones.map(bone => bone.place) == [:buried(at("F2")), :buried(at("I2"))]
+}
+
+test "he thinks of his bones in turn" {
+  var yard = yard_of(two_bones)
+  yard.think_of_next_bone()
+  expect yard.wanted == 1
+  yard.think_of_next_bone()
+  expect yard.wanted == 0
+}
+
+test "with nowhere to hide a bone, he takes it home and keeps it in mind" {
+  var yard = yard_of("""
+    K H . . . . . . . . .
+    @ 1 H . 2 . . . . . .
+    H H . . . . . . . . .
+    """)
+  expect next_dig(edit yard) == "B2 found"
+  expect next_dig(edit yard) == "nowhere"
+  expect yard.go_home() == [at("B2"), at("A2")]
+  yard.think_of_next_bone()
+  expect yard.is_carrying() and yard.wanted == 0
+}
