@@ -5,6 +5,7 @@ import ./garden { Garden }
 import ./grid { Spot }
 import ./memory { Memory, memorize }
 import ./plan { Plan }
+import ./tools { Refusal, Tool }
 import ./walking { Distances }
 
 pub type Place = buried(Spot) | carried
@@ -143,4 +144,16 @@ pub fn Yard.grow_trees(edit self) {
   claim every spot: Spot { @garden[spot] == (old @garden)[spot].a_night_older() }
 
   for edit tile in @garden { tile = tile.a_night_older() }
+}
+
+// The gardener uses a tool on one spot.
+pub fn Yard.work(edit self, tool: Tool, spot: Spot) {
+  claim identical(self, Yard { ..old self, garden: @garden })
+  claim every other: Spot { other == spot or @garden[other] == (old @garden)[other] }
+  claim if fails { identical(self, old self) }
+  claim if succeeds and @garden[spot].is_tree() { (old @garden)[spot] == :hole }
+  claim if succeeds { @garden[spot] != :hole }
+
+  if @bone_under(spot) is not none { fail Refusal.bone_below }
+  @garden[spot] = tool.used_on(@garden[spot])
 }

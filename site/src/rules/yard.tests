@@ -59,3 +59,32 @@ test "with nowhere to hide a bone, he takes it home and keeps it in mind" {
   yard.think_of_next_bone()
   expect yard.is_carrying() and yard.wanted == 0
 }
+
+test "a tree goes only in a hole" {
+  var yard = yard_of(twin_corners)
+  expect yard.work(:sapling(:apple), at("D2")) fails Refusal.needs_hole
+  _ = yard.dig()
+  expect yard.work(:piece(:pot), at("D2")) fails Refusal.is_hole
+  yard.work(:sapling(:apple), at("D2"))
+  expect yard.garden[at("D2")] == :tree(:apple, 0)
+}
+
+test "no tool touches a bone, the kennel or the mat" (tool: Tool) {
+  var yard = yard_of(twin_corners)
+  expect yard.work(tool, at("H3")) fails Refusal.bone_below
+  expect yard.work(tool, at("A1")) fails Refusal.is_his
+  expect yard.work(tool, at("A2")) fails Refusal.is_his
+}
+
+test "a piece is picked up by its own tool or the rake, and isn't replaced by another" {
+  var yard = yard_of(twin_corners)
+  expect yard.work(:piece(:gnome), at("D3")) fails Refusal.is_occupied
+  yard.work(each(Tool.piece(:pot), Tool.rake), at("D3"))
+  expect yard.garden[at("D3")] == :lawn
+}
+
+test "his memory stays as it was when a landmark is taken away" {
+  var yard = yard_of(twin_corners)
+  yard.work(:rake, at("H4"))
+  expect yard.clues().map(clue => clue.words()) == ["just behind a pot", "two steps from a rose"]
+}

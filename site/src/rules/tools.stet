@@ -1,0 +1,37 @@
+// What the gardener can do to a spot.
+import ./garden { Piece, Species, Tile }
+
+// The rake clears things away and fills holes. There's no tool that digs.
+pub type Tool = piece(Piece) | sapling(Species) | rake
+
+pub table Refusal | words: Str {
+  needs_hole      | "A tree can only go in a hole that Mungo has dug."
+  is_hole         | "That's a hole. Plant a tree in it, or rake it over first."
+  is_occupied     | "There's something there already."
+  is_clear        | "There's nothing there to clear."
+  is_his          | "That belongs to Mungo."
+  bone_below      | "There's a bone under there, and only Mungo may move it."
+}
+
+pub fn Tool.label(self) -> Str {
+  match self {
+    :piece(piece) => piece.label
+    :sapling(species) => species.label
+    :rake => "Rake"
+  }
+}
+
+// Returns what the tile becomes. A piece's own tool picks it up again.
+pub fn Tool.used_on(self, tile: Tile) -> Tile {
+  match (self, tile) {
+    (_, :kennel | :mat) => fail Refusal.is_his
+    (:sapling(species), :hole) => :tree(species, 0)
+    (:sapling(_), _) => fail Refusal.needs_hole
+    (:piece(piece), :lawn) => :piece(piece)
+    (:piece(piece), :piece(other)) if piece == other => :lawn
+    (:piece(_), :hole) => fail Refusal.is_hole
+    (:piece(_), _) => fail Refusal.is_occupied
+    (:rake, :lawn) => fail Refusal.is_clear
+    (:rake, _) => :lawn
+  }
+}
