@@ -1,0 +1,31 @@
+// One day in the dog's life: he digs until he has moved a bone or given up, and then goes home.
+import ./grid { Spot }
+import ./yard { Dig, Yard }
+
+// He gives up after this many empty holes.
+pub const patience = 4
+
+// Each stop keeps the yard as that dig left it, so that the page can act the day out.
+pub data Stop { dig: Dig, after: Yard }
+pub data Outing { before: Yard, stops: List<Stop>, way_home: List<Spot> }
+
+pub fn let_out(edit yard: Yard) -> Outing {
+  claim yard.bones.size == (old yard).bones.size
+  claim if result.stops.all(stop => stop.dig.outcome == :nothing) { yard.bones == (old yard).bones }
+  claim every spot: Spot {
+    if yard.garden[spot].is_tree() { (old yard).garden[spot].is_tree() }
+  }
+
+  before = copy yard
+  var stops = List<Stop>()
+  while stops.count(stop => stop.dig.outcome == :nothing) < patience {
+    dig = yard.dig() else break
+    stops.push(Stop { dig, after: yard })
+    if dig.outcome == :reburied { break }
+  }
+
+  way_home = yard.go_home()
+  yard.think_of_next_bone()
+  yard.grow_trees()
+  Outing { before, stops, way_home }
+}
