@@ -2,10 +2,10 @@
 import ./garden { Garden, Tile, grown_age }
 import ./grid { Spot, spot_count }
 
-// `pegs` mark where the garden's owner wants trees.
-pub data Plan { garden: Garden, home: Spot, bones: List<Spot>, pegs: List<Spot> }
+// `flags` mark where the garden's owner wants trees.
+pub data Plan { garden: Garden, home: Spot, bones: List<Spot>, flags: List<Spot> }
 
-// An x is a peg and a digit is a bone, and both are on the lawn.
+// An x is a flag and a digit is a bone, and both are on the lawn.
 table tile_for(mark: Str) -> Tile? {
   "." or "x" or "1" or "2" or "3" => :lawn
   "o"                             => :hole
@@ -31,14 +31,14 @@ pub fn Plan.new(drawing: Str) -> Plan {
   if marks.size != spot_count { panic("a plan needs a mark for each spot") }
 
   var garden: Garden = [Tile.lawn; spot_count]
-  var pegs = List<Spot>()
+  var flags = List<Spot>()
   for spot in 0..spot_count {
     garden[spot] = tile_for(marks[spot]) else panic("a plan has an unknown mark")
-    if marks[spot] == "x" { pegs.push(spot) }
+    if marks[spot] == "x" { flags.push(spot) }
   }
 
   home = find_mark(marks, "@") else panic("a plan needs a mat")
-  Plan { garden, home, bones: ["1", "2", "3"].filter_map(digit => find_mark(marks, digit)), pegs }
+  Plan { garden, home, bones: ["1", "2", "3"].filter_map(digit => find_mark(marks, digit)), flags }
 }
 
 fn find_mark(marks: [Str], mark: Str) -> Spot? { Spot.of(try marks.find(mark)) }

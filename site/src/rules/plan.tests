@@ -1,6 +1,6 @@
 import ./helpers { at }
 
-test "a plan gives its tiles, its pegs, and its bones in the order of their numbers" {
+test "a plan gives its tiles, its flags, and its bones in the order of their numbers" {
   plan = Plan("""
     K . . . . . . . . . A
     @ . 2 . . . . . . . .
@@ -12,7 +12,7 @@ test "a plan gives its tiles, its pegs, and its bones in the order of their numb
     """)
   expect plan.home == at("A2")
   expect plan.bones == [at("I6"), at("C2")]
-  expect plan.pegs == [at("F3"), at("A7")]
+  expect plan.flags == [at("F3"), at("A7")]
   expect plan.garden[at("E5")] == :piece(:rose)
   expect plan.garden[at("K1")].is_grown_tree()
   expect plan.garden.count(tile => tile == :lawn) == 72

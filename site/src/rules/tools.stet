@@ -11,6 +11,11 @@ pub table Refusal | words: Str {
   is_clear        | "There's nothing there to clear."
   is_his          | "That belongs to Mungo."
   bone_below      | "There's a bone under there, and only Mungo may move it."
+  not_yours       | "That isn't yours to move."
+  kept_for_tree   | "That spot is kept for a tree."
+  none_left       | "You have no more of those. Pick up one that you've put down."
+  job_finished    | "This garden is finished."
+  out_of_days     | "There are no days left. Go back a day, or start over."
 }
 
 pub fn Tool.label(self) -> Str {

@@ -1,0 +1,120 @@
+// One garden in play, with its job's limits on top of the yard's own rules.
+import json { Json }
+import ./garden { Piece, Species, grown_age }
+import ./grid { Spot }
+import ./outing { Outing }
+import ./plots { Plot, PlotName }
+import ./tools { Refusal, Tool }
+import ./yard { Yard }
+
+pub type Game {
+  pub readonly name: PlotName,
+  pub readonly yard: Yard,
+  pub readonly days_gone: Size = 0,
+  // This is the most pieces that were out on any one day.
+  pub readonly pieces_used: Int = 0,
+}
+  // The number of bones never changes.
+  claim @yard.bones.size == @name.plot().plan.bones.size
+
+pub Game is Json
+
+pub type Standing = laying_out | ready_to_plant | finished | out_of_days
+pub type Rosette = silver | gold
+
+pub Rosette is Json
+
+pub fn Game.new(name: PlotName) -> Game { Game { name, yard: Yard(name.plot().plan) } }
+
+pub fn Game.plot(self) -> read Plot { @name.plot() }
+
+pub fn Game.flags_planted(self) -> Int {
+  @plot().plan.flags.count(flag => @yard.garden[flag].is_tree())
+}
+
+pub fn Game.flags_with_holes(self) -> Int {
+  @plot().plan.flags.count(flag => @yard.garden[flag] == :hole)
+}
+
+pub fn Game.standing(self) -> Standing {
+  job = @plot().job else return :laying_out
+  wanted = @plot().plan.flags.size
+  if @flags_planted() == wanted { return :finished }
+  if @flags_planted() + @flags_with_holes() == wanted { return :ready_to_plant }
+  if @days_gone < job.days { :laying_out } else { :out_of_days }
+}
+
+pub fn Game.rosette(self) -> Rosette? {
+  job = try @plot().job
+  if @standing() != :finished { return none }
+  if @pieces_used <= job.par { :gold } else { :silver }
+}
+
+// These are the pieces that stand where the plan had lawn.
+pub fn Game.pieces_out(self) -> List<Piece> {
+  var pieces = List<Piece>()
+  for spot, tile in @yard.garden {
+    if tile is :piece(piece) and @plot().plan.garden[spot] == :lawn { pieces.push(piece) }
+  }
+
+  pieces
+}
+
+// It's none if there's no limit.
+pub fn Game.left_in_barrow(self, piece: Piece) -> Int? {
+  job = try @plot().job
+  job.barrow.count(other => other == piece) - @pieces_out().count(other => other == piece)
+}
+
+pub fn Game.tools(self) -> List<Tool> {
+  var tools = List<Tool>()
+  job = @plot().job
+  for piece in Piece.all {
+    if job?.barrow.has(piece) else true { tools.push(:piece(piece)) }
+  }
+
+  for species in Species.all {
+    if (job?.species else species) == species { tools.push(:sapling(species)) }
+  }
+
+  tools.push(:rake)
+  tools
+}
+
+pub fn Game.work(edit self, tool: Tool, spot: Spot) {
+  claim @yard.bones == (old @yard).bones
+  claim if fails { identical(self, old self) }
+  claim every other: Spot {
+    if @yard.garden[other].is_tree() { (old @yard).garden[other] is :hole | :tree(_, _) }
+  }
+
+  if @refusal_by_job(tool, spot) is some(refusal) { fail refusal }
+  @yard.work(tool, spot)
+
+  // A finished job is shown as it will look once its trees have grown.
+  if @standing() == :finished {
+    for _ in 0..grown_age { @yard.grow_trees() }
+  }
+}
+
+fn Game.refusal_by_job(self, tool: Tool, spot: Spot) -> Refusal? {
+  if @plot().job is none { return none }
+  if @standing() == :finished { return :job_finished }
+  if @standing() == :out_of_days { return :out_of_days }
+  if tool is :sapling(_) { return none }
+  if @plot().plan.flags.has(spot) { return :kept_for_tree }
+  if @plot().plan.garden[spot] is :piece(_) | :tree(_, _) { return :not_yours }
+  if tool is :piece(piece) and @yard.garden[spot] == :lawn and @left_in_barrow(piece) == 0 {
+    return :none_left
+  }
+
+  none
+}
+
+// Plays a day. It's none if the job has no more days, or needs no more holes.
+pub fn Game.let_out(edit self) -> Outing? {
+  if @standing() != :laying_out { return none }
+  @pieces_used = max(@pieces_used, @pieces_out().size)
+  @days_gone += 1
+  outing.let_out(edit @yard)
+}
