@@ -9,7 +9,17 @@ pub data Job { barrow: List<Piece>, par: Int, species: Species, days: Int = 1, h
 // Your own garden has no job, and so no limits.
 pub data Plot { title: Text, brief: Text, job: Job?, plan: Plan }
 
-pub type PlotName = behind_the_pot | two_bones | own_garden
+pub type PlotName =
+  | behind_the_pot
+  | gnome_from_gnome
+  | long_way_round
+  | too_many_pots
+  | one_of_a_kind
+  | parterre
+  | two_bones
+  | new_tricks
+  | old_orchard
+  | own_garden
 
 pub PlotName is Json
 
@@ -38,6 +48,101 @@ fn describe(name: PlotName) -> Plot {
         H = H ~ ~ . . . . . .
         """),
     }
+    :gnome_from_gnome => Plot {
+      title: "Gnome from Gnome",
+      brief: "Mr. Pugh would like two cherries. When a hole turns out empty, Mungo tries the next look-alike, so one outing can dig both.",
+      job: Job {
+        barrow: [:gnome, :gnome, :lavender, :lavender],
+        par: 3,
+        species: :cherry,
+        hint: "Each flag needs a gnome on its right. A diagonal counts as two steps, so one lavender at F4 serves both.",
+      },
+      plan: Plan("""
+        R R . . . . . . . K .
+        . . . . . . . . . @ .
+        . . . . . . x . . = .
+        . L . . . . . . . = .
+        . . . . x . . . . = .
+        . 1 G . . . . . . = P
+        . . . . . . ~ ~ . = P
+        """),
+    }
+    :long_way_round => Plot {
+      title: "The Long Way Round",
+      brief: "The vicar's flag is further from the kennel than the bone is, and Mungo always tries the nearer corner first. But he counts his steps on foot.",
+      job: Job {
+        barrow: [:birdbath, :hedge, :hedge],
+        par: 2,
+        species: :maple,
+        hint: "Set the birdbath on the flag's left. Then close the gap in the hedge, so that the bone is the longer walk.",
+      },
+      plan: Plan("""
+        L L . . H K . . . . A
+        . . . . H @ . . . . .
+        . . . . . = . . . . .
+        B 1 . . H . ~ ~ . . .
+        . . . . H . ~ ~ . x .
+        . R . . H . . . . . R
+        . . . . . . . . . . .
+        """),
+    }
+    :too_many_pots => Plot {
+      title: "Too Many Pots",
+      brief: "Miss Abara's row of pots fools Mungo already. He gives up after four empty holes, well short of her flag. He can't dig through a path, though.",
+      job: Job {
+        barrow: [:pot, :path, :path, :path, :path, :path],
+        par: 4,
+        species: :apple,
+        hint: "Finish the row with your pot. Then pave three of the six look-alikes, so that the flag is his fourth hole.",
+      },
+      plan: Plan("""
+        K . . L L L L L L L .
+        @ . . . . . . . . . .
+        = . . . . . . . . x .
+        = . . P P P P P P . .
+        = . . . . . . . . . .
+        = . ~ ~ . . . . L . 1
+        = . ~ ~ . A . . . . P
+        """),
+    }
+    :one_of_a_kind => Plot {
+      title: "One of a Kind",
+      brief: "The Colonel's birdbath is an antique, and there's no getting another. But if Mungo can't reach a perfect match, he'll settle for half of one.",
+      job: Job {
+        barrow: [:gnome, :gnome, :hedge, :hedge],
+        par: 3,
+        species: :cherry,
+        hint: "Shut the bone in on its two open sides, and put a gnome on the right of each flag. One gnome can do both jobs.",
+      },
+      plan: Plan("""
+        . K . . . . . . . R R
+        . @ . . . . . . . . R
+        . = . . . . . B . . .
+        . = . . . x . 1 G . .
+        . = . . . . . . . . .
+        . = . x . . . . . . .
+        L = L . . . . ~ ~ . M
+        """),
+    }
+    :parterre => Plot {
+      title: "The Parterre",
+      brief: "Lady Ashcombe wants four cherries in a square. Her garden has two grown trees, and in a garden that old, Mungo remembers three things.",
+      job: Job {
+        barrow: [:pot, :rose, :rose, :lavender, :lavender],
+        par: 3,
+        species: :cherry,
+        hint: "One pot is missing. A lavender in the very middle serves all four flags, and the two on the right still need a rose.",
+      },
+      plan: Plan("""
+        A . . H . K . H . . A
+        . . . . . @ . . . . .
+        . . . . x . x . . . .
+        . . R . P . . . . L .
+        . . . . x . x . . . .
+        . . . . P . P . . 1 .
+        ~ ~ . . . . . R . P .
+        """),
+    }
     :two_bones => Plot {
       title: "Two Bones",
       brief: "The Lindqvist twins want two maples each. Mungo has a bone on either side, and thinks of one each day. You can move your pieces overnight.",
@@ -56,6 +161,45 @@ fn describe(name: PlotName) -> Plot {
         . . . . . ~ . . . . .
         . 1 G . x . x . P 2 .
         . . . . . . . . . . .
+        """),
+    }
+    :new_tricks => Plot {
+      title: "New Tricks",
+      brief: "The potter has nothing but pots, and Mungo isn't thinking of pots at all. But each time he reburies a bone, he learns its new place afresh.",
+      job: Job {
+        barrow: [:pot, :pot, :pot],
+        par: 2,
+        species: :apple,
+        days: 2,
+        hint: "Today, pots at C5 and B6 steer him into hiding the bone at A6. Tomorrow, copy that corner.",
+      },
+      plan: Plan("""
+        . . . . . . . . . K C
+        . . G . . . . . . @ .
+        . . . . . . . . . = .
+        . B . . . . . . . . .
+        . 1 . . . . . . . . .
+        . . G . . x . x . x .
+        L L L L L L L L L L L
+        """),
+    }
+    :old_orchard => Plot {
+      title: "The Old Orchard",
+      brief: "Three last trees will complete the orchard. Among so many old ones, Mungo remembers four things, and he'll pass his bone on the way.",
+      job: Job {
+        barrow: [:gnome, :gnome, :rose, :rose, :hedge],
+        par: 4,
+        species: :apple,
+        hint: "Two flags need a gnome, and one rose serves the pair on the right. Then block the way along the front of the pond.",
+      },
+      plan: Plan("""
+        . . . L L . K . . . .
+        . A . . . . @ . . M .
+        . . x . . . . . x G .
+        . . . R ~ ~ ~ . . . .
+        . . . . . . . . x . .
+        . C . 1 G . . . . A .
+        . . . . M . . . . . .
         """),
     }
     :own_garden => Plot {
