@@ -36,3 +36,6 @@ h1 { margin: 0 auto 0 0; font-size: 1.7rem; }
   border-radius: 14px;
   box-shadow: 0 3px 14px rgb(50 60 20 / 0.25);
 }
+
+.caption { min-height: 1.5em; margin: 0.35rem 0 0.6rem; text-align: center; }
+.caption.danger { font-weight: 600; }

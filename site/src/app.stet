@@ -1,9 +1,17 @@
 // A game of laying out gardens for a terrier who finds his bones by landmarks.
+import icons { Icon }
+import ./barrow { Barrow }
 import ./board { Board }
+import ./play
 
 view Page() {
   <main>
-    <header><h1>"Where the Terrier Dug"</h1></header>
-    <div class="plot"><Board/></div>
+    <header>
+      <h1>"Where the Terrier Dug"</h1>
+      <button class="ghost" disabled={not play.can_undo} on.click={play.step_back()}>
+        <Icon name={icons.undo_2}/>"Undo"
+      </button>
+    </header>
+    <div class="plot"><Board/><Barrow/></div>
   </main>
 }

@@ -2,10 +2,16 @@
 import browser
 import ./picture/brush { Pen }
 import ./picture/scene { Scene }
-import ./picture/stage
+import ./picture/stage { Point }
 import ./play
+import ./wording
 
-live scene = Scene { yard: play.game.yard, flags: play.game.plot().plan.flags }
+live scene = Scene {
+  yard: play.game.yard,
+  flags: play.game.plot().plan.flags,
+  cursor: play.cursor,
+  preview: play.preview?.yard,
+}
 
 fn animate(canvas: HTMLCanvasElement) {
   pen = canvas.get_context("2d") else return
@@ -28,6 +34,43 @@ fn fit_to_screen(canvas: HTMLCanvasElement, pen: Pen) {
   pen.set_transform(scale, 0, 0, scale, 0, 0)
 }
 
+fn follow_pointer(event: PointerEvent) {
+  play.point_at(stage.spot_under(Point { x: event.x, y: event.y } * (stage.width / event.width)))
+}
+
+fn press_key(event: KeyEvent) {
+  match event.key {
+    "ArrowLeft" => play.move_cursor(-1, 0)
+    "ArrowRight" => play.move_cursor(1, 0)
+    "ArrowUp" => play.move_cursor(0, -1)
+    "ArrowDown" => play.move_cursor(0, 1)
+    "Enter" | " " => if not event.repeat { play.use_tool() }
+    else => return
+  }
+
+  event.prevent_default()
+}
+
+fn caption() -> Text {
+  if play.refusal is some(refusal) { return refusal.words }
+  spot = play.cursor else return "Pick a tool, and then a spot in the garden."
+  wording.describe_spot(play.game, spot)
+}
+
 pub view Board() {
-  <canvas id="garden" role="img" aria-label="The garden" on.mount={await animate(element)}></canvas>
+  <canvas
+    id="garden"
+    role="application"
+    tabindex="0"
+    aria-label="The garden. The arrow keys move, and Enter uses the tool."
+    on.mount={await animate(element)}
+    on.pointermove={if not event.touch { follow_pointer(event) }}
+    on.pointerleave={play.point_at(none)}
+    on.click={
+      follow_pointer(event)
+      play.use_tool()
+    }
+    on.keydown={press_key(event)}
+  ></canvas>
+  <p class="caption" class.danger={play.refusal is not none} role="status">{caption()}</p>
 }

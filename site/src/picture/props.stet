@@ -61,3 +61,8 @@ pub fn flag(pen: Pen, seconds: F64) {
     "M0 -36 Q12 {-36.0 + flutter} 26 {-27.0 - flutter} Q12 {-21.0 + flutter} 0 -18 Z",
   )
 }
+
+pub fn rake(pen: Pen) {
+  line(pen, "#b98a52", 6.0, "M0 -46 V20")
+  line(pen, "#7b858c", 4.5, "M-20 34 V20 H20 V34 M-10 20 V34 M0 20 V34 M10 20 V34")
+}

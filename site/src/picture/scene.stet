@@ -1,13 +1,14 @@
 // Puts one frame of the picture together, from the back to the front.
 import ../rules/grid { Spot }
 import ../rules/yard { Yard }
-import ./brush { Pen, at }
+import ./brush { Pen, at, cream, line }
 import ./grounds
 import ./props
 import ./scenery
-import ./stage { center_of }
+import ./stage { Point, center_of }
 
-pub data Scene { yard: Yard, flags: List<Spot> }
+// `preview` is the yard as it would be after a click at the cursor.
+pub data Scene { yard: Yard, flags: List<Spot>, cursor: Spot? = none, preview: Yard? = none }
 
 // `seconds` drives whatever sways, drifts or flutters.
 pub fn Scene.draw(self, pen: Pen, seconds: F64) {
@@ -20,4 +21,12 @@ pub fn Scene.draw(self, pen: Pen, seconds: F64) {
       at(pen, center_of(spot), () => props.flag(pen, seconds + F64(spot)))
     }
   }
+
+  if @cursor is some(spot) { at(pen, center_of(spot), () => @draw_cursor(pen, spot)) }
+}
+
+fn Scene.draw_cursor(self, pen: Pen, spot: Spot) {
+  line(pen, cream, 3.0, "M-37 -20 V-32 H-25 M25 -32 H37 V-20 M37 20 V32 H25 M-25 32 H-37 V20")
+  preview = @preview else return
+  at(pen, Point {}, () => grounds.draw_tile(pen, preview.garden[spot]), scale: 0.9, opacity: 0.6)
 }

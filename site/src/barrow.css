@@ -1,0 +1,34 @@
+.barrow { display: flex; flex-wrap: wrap; justify-content: center; gap: 0.3rem; }
+
+.tool {
+  position: relative;
+  flex: 1 1 3.6rem;
+  max-width: 6rem;
+  height: auto;
+  display: grid;
+  justify-items: center;
+  gap: 0;
+  padding: 0.3rem 0;
+  font-size: 0.7rem;
+  white-space: nowrap;
+}
+
+.tool[aria-pressed="true"] {
+  background: light-dark(#e4f1cd, #34452a);
+  border-color: var(--primary);
+  box-shadow: 0 0 0 2px var(--primary);
+}
+
+.tool canvas { width: 2.9rem; height: 2.9rem; }
+.spent canvas { opacity: 0.35; }
+
+.tool small {
+  position: absolute;
+  top: -0.45rem;
+  right: 0.2rem;
+  padding: 0 0.35rem;
+  border-radius: 1rem;
+  background: #3d3028;
+  color: #fffaf0;
+  font-size: 0.68rem;
+}
