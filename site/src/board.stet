@@ -1,5 +1,6 @@
 // The canvas that the garden is drawn on.
 import browser
+import ./picture/acting
 import ./picture/brush { Pen }
 import ./picture/scene { Scene }
 import ./picture/stage { Point }
@@ -8,6 +9,7 @@ import ./wording
 
 live scene = Scene {
   yard: play.game.yard,
+  dog: acting.waiting_in(play.game.yard).stance(0.0),
   flags: play.game.plot().plan.flags,
   cursor: play.cursor,
   preview: play.preview?.yard,
