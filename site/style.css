@@ -39,3 +39,23 @@ h1 { margin: 0 auto 0 0; font-size: 1.7rem; }
 
 .caption { min-height: 1.5em; margin: 0.35rem 0 0.6rem; text-align: center; }
 .caption.danger { font-weight: 600; }
+
+aside { display: grid; gap: 0.6rem; }
+aside .card { --gap: 0.55rem; padding: 0.85rem 1rem; }
+aside h2 { font-size: 1.2rem; }
+aside p, aside ol, aside ul { margin: 0; }
+
+.facts { display: flex; flex-wrap: wrap; gap: 0.25rem; padding: 0; }
+.facts li { margin: 0; }
+.next-step { outline: none; }
+.next-step button { width: 100%; }
+.next-step .primary { min-height: 2.7rem; font-size: 1.05rem; }
+
+.verdict {
+  padding: 0.6rem 0.75rem;
+  border-radius: var(--radius);
+  background: light-dark(#fbe6d4, #4a3322);
+  font-weight: 600;
+}
+
+.verdict.good { background: light-dark(#e4f1cd, #34452a); }

@@ -2,6 +2,7 @@
 import icons { Icon }
 import ./barrow { Barrow }
 import ./board { Board }
+import ./job_card { Diary, JobCard }
 import ./play
 
 view Page() {
@@ -13,5 +14,6 @@ view Page() {
       </button>
     </header>
     <div class="plot"><Board/><Barrow/></div>
+    <aside><JobCard/><Diary/></aside>
   </main>
 }

@@ -1,15 +1,15 @@
 // The canvas that the garden is drawn on.
 import browser
-import ./picture/acting
 import ./picture/brush { Pen }
 import ./picture/scene { Scene }
 import ./picture/stage { Point }
 import ./play
+import ./playback
 import ./wording
 
 live scene = Scene {
-  yard: play.game.yard,
-  dog: acting.waiting_in(play.game.yard).stance(0.0),
+  yard: play.beat.yard,
+  dog: play.beat.stance(playback.seconds),
   flags: play.game.plot().plan.flags,
   cursor: play.cursor,
   preview: play.preview?.yard,
@@ -54,6 +54,7 @@ fn press_key(event: KeyEvent) {
 }
 
 fn caption() -> Text {
+  if playback.is_playing { return "Mungo is out, so the garden will have to wait." }
   if play.refusal is some(refusal) { return refusal.words }
   spot = play.cursor else return "Pick a tool, and then a spot in the garden."
   wording.describe_spot(play.game, spot)

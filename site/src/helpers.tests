@@ -41,3 +41,8 @@ pub fn color_of(tab: BrowserTab, name: Str, across: F64 = 0.0, down: F64 = 0.0) 
 }
 
 pub fn caption(tab: BrowserTab) -> Text { tab.texts(css(".caption")).join("") }
+
+pub fn play_a_day(tab: BrowserTab) {
+  tab.click("Let Mungo out")
+  tab.click("Skip to morning")
+}

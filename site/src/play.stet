@@ -1,34 +1,49 @@
 // The state of play, and everything that the player can do to it.
 import extra/undo
+import ./picture/acting
+import ./playback
 import ./rules/game { Game }
 import ./rules/grid { Spot }
 import ./rules/tools { Refusal, Tool }
 
 pub var game = Game(:behind_the_pot)
-pub var tool: Tool = @game.tools()[0]
 
 // The pointer and the arrow keys share one cursor.
 pub var cursor: Spot? = none
 pub var refusal: Refusal? = none
 
+var picked_tool: Tool? = none
 var has_worked_here = false
 var history = undo.History<Game>.new()
 
 pub live can_undo = @history.can_undo()
+pub live tool = @picked_tool else likeliest_tool()
+
+// This is what's on show, which lags behind the game while an outing is acted out.
+pub live beat = playback.beat else acting.waiting_in(@game.yard)
 
 // This is the game as it would be if the tool put something down at the cursor.
 pub live preview: Game? = try_tool()
 
+fn likeliest_tool() -> Tool {
+  is_planting_time = @game.flags_with_holes() > 0 and not playback.is_playing
+  if is_planting_time and @game.plot().job is some(job) {
+    :sapling(job.species)
+  } else {
+    @game.tools()[0]
+  }
+}
+
 fn try_tool() -> Game? {
   spot = try @cursor
-  if @has_worked_here { return none }
+  if @has_worked_here or playback.is_playing { return none }
   var trial = @game
   trial.work(@tool, spot) catch _ { return none }
   if trial.yard.garden[spot] == :lawn { none } else { trial }
 }
 
 pub fn pick(chosen: Tool) {
-  @tool = chosen
+  @picked_tool = chosen
   @refusal = none
 }
 
@@ -46,6 +61,7 @@ pub fn move_cursor(across: Int, down: Int) {
 
 pub fn use_tool() {
   spot = @cursor else return
+  if playback.is_playing { return }
   @has_worked_here = true
   @refusal = none
   before = copy @game
@@ -57,7 +73,17 @@ pub fn use_tool() {
   @history.record(before)
 }
 
+pub fn let_out() {
+  if playback.is_playing { return }
+  before = copy @game
+  playback.start(@game.let_out() else return)
+  @history.record(before)
+  @refusal = none
+  if @game.plot().job is not none { @picked_tool = none }
+}
+
 pub fn step_back() {
   @refusal = none
+  playback.clear()
   @history.undo(edit @game)
 }

@@ -3,7 +3,7 @@ import ./rules/garden { Tile, grown_age }
 import ./rules/game { Game }
 import ./rules/grid { Spot }
 import ./rules/walking { Distances }
-import ./rules/yard { Yard }
+import ./rules/yard { Dig, Outcome, Yard }
 
 fn tile_words(tile: Tile) -> Text {
   match tile {
@@ -33,4 +33,42 @@ fn appeal(yard: Yard, spot: Spot) -> Text {
   steps =
     Distances(yard.garden, yard.dog).steps[spot] else return "{matches}, but Mungo can't reach it."
   "{matches}, and is {steps.with_noun("step", "steps")} from Mungo."
+}
+
+table outcome_words(outcome: Outcome) -> Str {
+  :nothing  => "nothing there"
+  :found    => "found a bone"
+  :reburied => "buried it again"
+}
+
+pub fn describe_dig(dig: Dig) -> Text {
+  "{grid.name_of(dig.choice.goal)}: {outcome_words(dig.outcome)}"
+}
+
+pub fn facts(game: Game, is_dog_out: Bool) -> List<Text> {
+  is_new_day = game.standing() == :laying_out and not is_dog_out
+  day = if is_new_day { game.days_gone + 1 } else { game.days_gone }
+  bones = game.yard.bones.size.with_noun("bone", "bones")
+  job = game.plot().job else {
+    trees = game.yard.garden.count(tile => tile.is_tree())
+    return ["Day {day}", trees.with_noun("tree", "trees"), bones]
+  }
+
+  [
+    "Day {day} of {job.days}",
+    "{game.flags_planted()} of {game.plot().plan.flags.size} planted",
+    "Gold: {pieces(job.par)}",
+  ]
+}
+
+fn pieces(count: Int) -> Text { count.with_noun("piece", "pieces") }
+
+pub fn shortfall(game: Game) -> Text {
+  missed = game.plot().plan.flags.filter(flag => game.yard.garden[flag] == :lawn)
+  "Time's up, and there's no hole at {missed.map(grid.name_of).join(" or ")}."
+}
+
+pub fn praise(game: Game) -> Text {
+  rosette = game.rosette() else panic("only a finished job is praised")
+  "A {rosette.name} rosette! You fooled him with {pieces(game.pieces_used)}."
 }

@@ -1,0 +1,54 @@
+// The card beside the garden that says what's wanted, how it's going, and what to do next.
+import icons { Icon }
+import ./play
+import ./playback
+import ./wording
+
+pub view JobCard() {
+  plot = play.game.plot()
+
+  <section class="card stack" aria-label="The job">
+    <h2>{plot.title}</h2>
+    <p>{plot.brief}</p>
+    <ul class="facts">
+      for fact in wording.facts(play.game, playback.is_playing) { <li class="badge">{fact}</li> }
+    </ul>
+    <div class="stack next-step" tabindex="-1" aria-live="polite"><NextStep/></div>
+    if plot.job is some(job) and play.game.standing() != :finished {
+      <details key={plot.title}><summary>"A hint"</summary><p>{job.hint}</p></details>
+    }
+  </section>
+}
+
+view NextStep() {
+  if playback.is_playing {
+    // Skip isn't where the button that started the outing was, or a double click would press it.
+    <button class="primary" disabled>"Mungo is out…"</button>
+    <button on.click={playback.skip_to_end()}>
+      <Icon name={icons.fast_forward}/>"Skip to morning"
+    </button>
+    return
+  }
+
+  match play.game.standing() {
+    :laying_out => <button class="primary" on.click={play.let_out()}>
+      <Icon name={icons.paw_print}/>"Let Mungo out"
+    </button>
+    :ready_to_plant => <p class="verdict good">"He fell for it! Now plant a tree at each flag."</p>
+    :out_of_days => {
+      <p class="verdict">{wording.shortfall(play.game)}</p>
+      <button class="primary" on.click={play.step_back()}>"Go back a day"</button>
+    }
+    :finished => <p class="verdict good">{wording.praise(play.game)}</p>
+  }
+}
+
+pub view Diary() {
+  if playback.digs_seen.is_empty() { return }
+  <section class="card stack" aria-label="Where he dug">
+    <h2>"Where he dug"</h2>
+    <ol class="diary" aria-live="polite">
+      for i, dig in playback.digs_seen key i { <li>{wording.describe_dig(dig)}</li> }
+    </ol>
+  </section>
+}
