@@ -42,7 +42,7 @@ h1 { margin: 0 auto 0 0; font-size: 1.7rem; }
 
 aside { display: grid; gap: 0.6rem; }
 aside .card { --gap: 0.55rem; padding: 0.85rem 1rem; }
-aside h2 { font-size: 1.2rem; }
+aside h2 { font-family: var(--font-heading); font-size: 1.25rem; }
 aside p, aside ol, aside ul { margin: 0; }
 
 .facts { display: flex; flex-wrap: wrap; gap: 0.25rem; padding: 0; }

@@ -3,6 +3,7 @@ import icons { Icon }
 import ./barrow { Barrow }
 import ./board { Board }
 import ./job_card { Diary, JobCard }
+import ./memory_card { MemoryCard }
 import ./play
 
 view Page() {
@@ -14,6 +15,6 @@ view Page() {
       </button>
     </header>
     <div class="plot"><Board/><Barrow/></div>
-    <aside><JobCard/><Diary/></aside>
+    <aside><JobCard/><MemoryCard/><Diary/></aside>
   </main>
 }

@@ -1,17 +1,25 @@
 // The canvas that the garden is drawn on.
 import browser
 import ./picture/brush { Pen }
+import ./picture/marks
 import ./picture/scene { Scene }
 import ./picture/stage { Point }
 import ./play
 import ./playback
 import ./wording
 
+live is_marked =
+  play.shows_matches and not playback.is_playing and play.game.standing() == :laying_out
+
 live scene = Scene {
   yard: play.beat.yard,
-  dog: play.beat.stance(playback.seconds),
+  likenesses: if @is_marked {
+    marks.likenesses(play.preview?.yard else play.game.yard)
+  } else {
+    []
+  },
   flags: play.game.plot().plan.flags,
-  cursor: play.cursor,
+  cursor: if playback.is_playing { none } else { play.cursor },
   preview: play.preview?.yard,
 }
 
@@ -20,7 +28,7 @@ fn animate(canvas: HTMLCanvasElement) {
   loop {
     now = await Window.next_frame()
     fit_to_screen(canvas, pen)
-    @scene.draw(pen, now / 1000.0)
+    @scene.draw(pen, play.beat.stance(playback.seconds), now / 1000.0)
   }
 }
 

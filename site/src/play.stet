@@ -11,6 +11,7 @@ pub var game = Game(:behind_the_pot)
 // The pointer and the arrow keys share one cursor.
 pub var cursor: Spot? = none
 pub var refusal: Refusal? = none
+pub var shows_matches = true
 
 var picked_tool: Tool? = none
 var has_worked_here = false
@@ -46,6 +47,8 @@ pub fn pick(chosen: Tool) {
   @picked_tool = chosen
   @refusal = none
 }
+
+pub fn show_matches(is_on: Bool) { @shows_matches = is_on }
 
 pub fn point_at(spot: Spot?) {
   if spot == @cursor { return }

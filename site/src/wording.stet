@@ -3,7 +3,7 @@ import ./rules/garden { Tile, grown_age }
 import ./rules/game { Game }
 import ./rules/grid { Spot }
 import ./rules/walking { Distances }
-import ./rules/yard { Dig, Outcome, Yard }
+import ./rules/yard { Bone, Dig, Outcome, Yard }
 
 fn tile_words(tile: Tile) -> Text {
   match tile {
@@ -71,4 +71,16 @@ pub fn shortfall(game: Game) -> Text {
 pub fn praise(game: Game) -> Text {
   rosette = game.rosette() else panic("only a finished job is praised")
   "A {rosette.name} rosette! You fooled him with {pieces(game.pieces_used)}."
+}
+
+pub fn whereabouts(bone: Bone) -> Text {
+  if bone.place is :buried(spot) { "at {grid.name_of(spot)}" } else { "in his mouth" }
+}
+
+pub fn list_clues(bone: Bone) -> Text {
+  if bone.memory.is_empty() {
+    "no landmarks"
+  } else {
+    bone.memory.map(clue => clue.words()).join(", ")
+  }
 }

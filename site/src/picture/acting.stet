@@ -27,6 +27,10 @@ pub data Beat {
 // `progress` goes from 0 to 1 through the pose.
 pub data Stance { pose: Pose, position: Point, faces_left: Bool, progress: F64 }
 
+pub fn Stance.spot(self) -> Spot {
+  stage.spot_under(@position) else panic("he never leaves the garden")
+}
+
 table reaction_to(outcome: Outcome) -> Pose {
   :nothing  => :puzzled
   :found    => :delighted

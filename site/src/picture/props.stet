@@ -66,3 +66,10 @@ pub fn rake(pen: Pen) {
   line(pen, "#b98a52", 6.0, "M0 -46 V20")
   line(pen, "#7b858c", 4.5, "M-20 34 V20 H20 V34 M-10 20 V34 M0 20 V34 M10 20 V34")
 }
+
+pub fn paw_print(pen: Pen) {
+  oval(pen, "#6f9448", -5.0, 0.0, 10.0, 11.0)
+  for (x, y) in [(5.0, -15.0), (13.0, -6.0), (13.0, 6.0), (5.0, 15.0)] {
+    dot(pen, "#6f9448", x, y, 5.0)
+  }
+}

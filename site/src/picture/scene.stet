@@ -3,7 +3,9 @@ import ../rules/grid { Spot }
 import ../rules/yard { Yard }
 import ./acting { Stance }
 import ./brush { Pen, at, cream, line }
+import ./bubble
 import ./grounds
+import ./marks { Likeness }
 import ./props
 import ./scenery
 import ./stage { Point, center_of }
@@ -12,29 +14,53 @@ import ./terrier
 // `preview` is the yard as it would be after a click at the cursor.
 pub data Scene {
   yard: Yard,
-  dog: Stance,
   flags: List<Spot>,
+  likenesses: List<Likeness> = [],
   cursor: Spot? = none,
   preview: Yard? = none,
 }
 
 // `seconds` drives whatever sways, drifts or flutters.
-pub fn Scene.draw(self, pen: Pen, seconds: F64) {
-  scenery.draw(pen, seconds)
-  grounds.draw_flat(pen, @yard, seconds)
-  if @dog.pose == :digging {
-    at(pen, @dog.position, () => props.hole(pen), scale: @dog.progress)
+pub fn Scene.draw(self, pen: Pen, dog: Stance, seconds: F64) {
+  @draw_garden(pen, dog, seconds)
+  if @cursor is some(spot) { at(pen, center_of(spot), () => @draw_cursor(pen, spot)) }
+  if dog.pose == :asleep {
+    scenery.night(pen, dog.progress)
+  } else {
+    bubble.draw(pen, @yard, dog, seconds)
   }
 
-  dog_row = grid.row_of(stage.spot_under(@dog.position) else @yard.dog)
+  terrier.draw_mood(pen, dog)
+}
+
+pub fn Scene.draw_garden(self, pen: Pen, dog: Stance, seconds: F64) {
+  scenery.draw(pen, seconds)
+  for likeness in @likenesses { likeness.draw_glow(pen) }
+  grounds.draw_flat(pen, @yard, seconds)
+  if dog.pose == :digging {
+    at(pen, dog.position, () => props.hole(pen), scale: dog.progress)
+  }
+
+  if @explained_spot(dog) is some(spot) { marks.draw_threads(pen, @yard, spot) }
+
+  // The dog goes in front of his own row, and behind the next.
+  end_of_his_row = grid.spot_at(grid.columns - 1, grid.row_of(dog.spot()))
   for spot in 0..grid.spot_count {
     @draw_upright(pen, spot, seconds)
-    if grid.spot_at(grid.columns - 1, dog_row) == spot {
-      terrier.draw(pen, @dog, @yard.is_carrying(), seconds)
-    }
+    if end_of_his_row == spot { terrier.draw(pen, dog, @yard.is_carrying(), seconds) }
   }
 
-  if @cursor is some(spot) { at(pen, center_of(spot), () => @draw_cursor(pen, spot)) }
+  for likeness in @likenesses {
+    if likeness.spot != dog.spot() { likeness.draw_badges(pen) }
+  }
+}
+
+// Landmarks are pointed out for the spot he's trying, or the one at the cursor, or else his bone.
+fn Scene.explained_spot(self, dog: Stance) -> Spot? {
+  if dog.pose is :sniffing | :digging | :smug { return dog.spot() }
+  if @likenesses.is_empty() { return none }
+  if @likenesses.any(likeness => likeness.spot == @cursor) { return @cursor }
+  if @yard.bones[@yard.wanted].place is :buried(spot) { spot } else { none }
 }
 
 fn Scene.draw_upright(self, pen: Pen, spot: Spot, seconds: F64) {

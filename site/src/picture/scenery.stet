@@ -1,5 +1,6 @@
 // Everything round the garden and under it: the sky, the neighbors' roofs, the fence and the lawn.
 import browser
+import math { pi }
 import ../rules/grid
 import ./brush { Pen, at, block, dot, line, oval, shape, words }
 import ./stage { Point, lawn_left, lawn_top, scatter, spot_height, spot_width }
@@ -82,4 +83,17 @@ fn labels(pen: Pen) {
       words(pen, "#e3f1cf", name[1..], lawn_left / 2.0, center.y, 14)
     }
   }
+}
+
+// The whole picture darkens and brightens again as `progress` goes from 0 to 1.
+pub fn night(pen: Pen, progress: F64) {
+  depth = (progress * pi).sin()
+  at(pen, Point {}, () => {
+    block(pen, "rgb(16 24 72 / 0.62)", 0.0, 0.0, stage.width, stage.height)
+    for star in 0..30 {
+      dot(pen, "#fff7d6", scatter(star) * stage.width, scatter(star + 40) * 42.0, 1.4)
+    }
+
+    dot(pen, "#fff7d6", 330.0 + progress * 300.0, 42.0 - depth * 18.0, 15.0)
+  }, opacity: depth * 1.3)
 }

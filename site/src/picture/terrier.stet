@@ -106,3 +106,17 @@ fn flying_earth(pen: Pen, progress: F64) {
     dot(pen, "#6e4f37", x, y, 2.0 + scatter(clod + 90) * 2.2)
   }
 }
+
+// A mark floats up from his head when he's puzzled, delighted or asleep.
+pub fn draw_mood(pen: Pen, stance: Stance) {
+  mark = match stance.pose {
+    :puzzled => "?"
+    :delighted => "!"
+    :asleep => "z"
+    else => return
+  }
+
+  y = stance.position.y - 58.0 - stance.progress * 14.0
+  dot(pen, cream, stance.position.x, y, 16.0)
+  brush.words(pen, ink, mark, stance.position.x, y + 1.0, 23)
+}

@@ -45,12 +45,11 @@ pub fn bearing_of(spot: Spot, landmark: Spot) -> Bearing? {
   }
 }
 
-pub fn Clue.words(self) -> Text {
-  match @landmark {
-    :piece(piece) => "{@bearing.words} {piece.noun}"
-    :tree => "{@bearing.words} a tree"
-  }
+pub fn Landmark.noun(self) -> Str {
+  if self is :piece(piece) { piece.noun } else { "a tree" }
 }
+
+pub fn Clue.words(self) -> Text { "{@bearing.words} {@landmark.noun()}" }
 
 // Returns where a landmark stands that makes this clue true of `spot`.
 pub fn Clue.witness(self, garden: Garden, spot: Spot) -> Spot? {

@@ -1,0 +1,44 @@
+import test_tabs { css }
+import ./helpers { click_spot, color_of, hover_spot, open_page, play_a_day }
+
+with test_tabs
+
+const glow = "#f3e47e"
+const second_clue = "#2563b0"
+
+test "his memory is listed, and changes when he reburies the bone" {
+  tab = open_page()
+  expect tab.is_visible("He's thinking of the bone at I5.")
+  expect tab.texts(css(".clues li")) == ["1 just behind a pot", "2 two steps from a rose"]
+  play_a_day(tab)
+  expect tab.is_visible("He's thinking of the bone at I3.")
+  expect tab.texts(css(".clues li")) == ["1 two steps from lavender", "2 two steps from a rose"]
+}
+
+test "his bubble pictures the pot until he has forgotten it" {
+  tab = open_page()
+  expect color_of(tab, "A1", across: 41.0, down: -105.0) == "#d2703f"
+  play_a_day(tab)
+  expect color_of(tab, "A1", across: 41.0, down: -105.0) != "#d2703f"
+}
+
+test "a spot has a badge for each clue that it matches, and glows if that's all of them" {
+  tab = open_page()
+  expect color_of(tab, "F2", across: 6.0, down: 22.0) == second_clue
+  expect color_of(tab, "G2", across: 6.0, down: 22.0) != second_clue
+  expect color_of(tab, "I5", across: -32.0) == glow
+  expect color_of(tab, "F2", across: -32.0) != glow
+  tab.click("Mark the spots that match")
+  expect color_of(tab, "I5", across: -32.0) != glow
+}
+
+test "holding a piece over a spot shows what it would match, without putting it down" {
+  tab = open_page()
+  hover_spot(tab, "E4")
+  expect color_of(tab, "E3", across: -25.0, down: -20.0) == glow
+  tab.hover(css("h1"))
+  expect color_of(tab, "E3", across: -25.0, down: -20.0) != glow
+  click_spot(tab, "E4")
+  tab.hover(css("h1"))
+  expect color_of(tab, "E3", across: -25.0, down: -20.0) == glow
+}

@@ -1,0 +1,68 @@
+// Marks on the lawn that show how each spot looks to the dog.
+import browser
+import ../rules/grid { Spot }
+import ../rules/walking { Distances }
+import ../rules/yard { Yard }
+import ./brush { Pen, at, block, cream, dot, line, words }
+import ./stage { Point, center_of }
+
+// A clue has the same number and color on the lawn, in his bubble and in the list beside it.
+pub table clue_color(index: Int) -> Literal {
+  0    => "#b8480f"
+  1    => "#2563b0"
+  2    => "#8a3fa8"
+  else => "#11705f"
+}
+
+// `fits` has an answer for each of his clues.
+pub data Likeness { spot: Spot, fits: List<Bool>, is_reachable: Bool }
+
+// Lists the spots that he could dig at and that match any clue.
+pub fn likenesses(yard: Yard) -> List<Likeness> {
+  (search, distances) = (yard.search(), Distances(yard.garden, yard.dog))
+  var found = List<Likeness>()
+  for spot in 0..grid.spot_count {
+    fits = search.clues.map(clue => clue.fits(yard.garden, spot))
+    if search.can_dig(spot) and fits.has(true) {
+      found.push(Likeness { spot, fits, is_reachable: distances.steps[spot] is not none })
+    }
+  }
+
+  found
+}
+
+pub fn Likeness.draw_glow(self, pen: Pen) {
+  if @fits.has(false) or not @is_reachable { return }
+  at(pen, center_of(@spot), () => block(pen, "#f3e47e", -37.0, -32.0, 74.0, 64.0, corner: 12.0))
+}
+
+pub fn Likeness.draw_badges(self, pen: Pen) {
+  var x = F64(@fits.count(fits => fits) - 1) * -8.5
+  for index, fits in @fits {
+    if not fits { continue }
+    opacity = if @is_reachable { 1.0 } else { 0.35 }
+    at(pen, center_of(@spot) + Point { x, y: 22.0 }, () => badge(pen, index), opacity: opacity)
+    x += 17.0
+  }
+}
+
+pub fn badge(pen: Pen, index: Int) {
+  dot(pen, cream, 0.0, 0.0, 9.5)
+  dot(pen, clue_color(index), 0.0, 0.0, 8.3)
+  words(pen, cream, "{index + 1}", 0.0, 0.5, 11)
+}
+
+// Joins a spot to each landmark that reminds him of his bone there.
+pub fn draw_threads(pen: Pen, yard: Yard, spot: Spot) {
+  from = center_of(spot)
+  for index, clue in yard.clues() {
+    to = center_of(clue.witness(yard.garden, spot) else continue)
+    pen.set_line_dash([1, 8])
+    line(pen, clue_color(index), 4.0, "M{from.x} {from.y + 5.0} L{to.x} {to.y + 5.0}")
+    pen.set_line_dash(List<F64>())
+    pen.line_width = 2.5
+    pen.begin_path()
+    pen.round_rect(to.x - 38.0, to.y - 33.0, 76, 66, 12)
+    pen.stroke()
+  }
+}
