@@ -46,3 +46,8 @@ pub fn play_a_day(tab: BrowserTab) {
   tab.click("Let Mungo out")
   tab.click("Skip to morning")
 }
+
+pub fn open_garden(tab: BrowserTab, title: Str) {
+  tab.click("Gardens")
+  tab.click(css(".choice", showing: title))
+}

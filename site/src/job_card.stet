@@ -37,9 +37,16 @@ view NextStep() {
     :ready_to_plant => <p class="verdict good">"He fell for it! Now plant a tree at each flag."</p>
     :out_of_days => {
       <p class="verdict">{wording.shortfall(play.game)}</p>
-      <button class="primary" on.click={play.step_back()}>"Go back a day"</button>
+      if play.can_undo {
+        <button class="primary" on.click={play.step_back()}>"Go back a day"</button>
+      } else {
+        <button class="primary" on.click={play.start_over()}>"Try again"</button>
+      }
     }
-    :finished => <p class="verdict good">{wording.praise(play.game)}</p>
+    :finished => {
+      <p class="verdict good">{wording.praise(play.game)}</p>
+      <button class="primary" on.click={play.open(play.game.name.next())}>"Next garden"</button>
+    }
   }
 }
 

@@ -1,12 +1,18 @@
 // The state of play, and everything that the player can do to it.
+import storage
 import extra/undo
 import ./picture/acting
 import ./playback
 import ./rules/game { Game }
 import ./rules/grid { Spot }
+import ./rules/plots { PlotName }
+import ./rules/progress { Progress }
 import ./rules/tools { Refusal, Tool }
 
-pub var game = Game(:behind_the_pot)
+live saved = storage.slot("terrier", Progress {}, on.outside_change: follow_other_tab())
+
+pub live progress = @saved.value
+pub var game: Game = @progress.game_in(@progress.last_played)
 
 // The pointer and the arrow keys share one cursor.
 pub var cursor: Spot? = none
@@ -18,6 +24,7 @@ var has_worked_here = false
 var history = undo.History<Game>.new()
 
 pub live can_undo = @history.can_undo()
+pub live is_untouched = @game == Game(@game.name)
 pub live tool = @picked_tool else likeliest_tool()
 
 // This is what's on show, which lags behind the game while an outing is acted out.
@@ -66,27 +73,69 @@ pub fn use_tool() {
   spot = @cursor else return
   if playback.is_playing { return }
   @has_worked_here = true
-  @refusal = none
-  before = copy @game
-  @game.work(@tool, spot) catch why {
+  var next = @game
+  next.work(@tool, spot) catch why {
     @refusal = why
     return
   }
 
-  @history.record(before)
+  move_on_to(next)
 }
 
 pub fn let_out() {
   if playback.is_playing { return }
-  before = copy @game
-  playback.start(@game.let_out() else return)
-  @history.record(before)
-  @refusal = none
+  var next = @game
+  playback.start(next.let_out() else return)
+  move_on_to(next)
   if @game.plot().job is not none { @picked_tool = none }
 }
 
+pub fn start_over() {
+  move_on_to(Game(@game.name))
+  forget_the_day()
+}
+
 pub fn step_back() {
+  days_gone = @game.days_gone
+  if not @history.undo(edit @game) { return }
+  if @game.days_gone != days_gone { forget_the_day() }
   @refusal = none
+  save()
+}
+
+pub fn open(name: PlotName) {
+  if name == @game.name { return }
+  take_up(@progress.game_in(name))
+  save()
+}
+
+fn follow_other_tab() {
+  latest = @progress.game_in(@game.name)
+  if latest != @game { take_up(latest) }
+}
+
+// Changes the game by one step that can be undone.
+fn move_on_to(take next: Game) {
+  @history.record(@game)
+  @game = next
+  @refusal = none
+  save()
+}
+
+// Changes to a game that this tab's history knows nothing about.
+fn take_up(other: Game) {
+  @game = other
+  @history.clear()
+  @refusal = none
+  forget_the_day()
+}
+
+fn forget_the_day() {
   playback.clear()
-  @history.undo(edit @game)
+  @picked_tool = none
+}
+
+fn save() {
+  latest = copy @game
+  @saved.change(it => it.keep(latest))
 }

@@ -27,6 +27,8 @@ const plots: List<Plot> = PlotName.all.map(describe)
 
 pub fn PlotName.plot(self) -> read Plot { plots[Int(self)] }
 
+pub fn PlotName.next(self) -> PlotName { PlotName.all.get(Int(self) + 1) else :own_garden }
+
 fn describe(name: PlotName) -> Plot {
   match name {
     :behind_the_pot => Plot {

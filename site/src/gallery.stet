@@ -1,0 +1,53 @@
+// The dialog for choosing a garden.
+import browser
+import icons { Icon }
+import widgets/dialog
+import ./picture/acting
+import ./picture/scene { Scene }
+import ./picture/stage
+import ./play
+import ./rules/game { Game }
+import ./rules/plots { PlotName }
+
+pub view Gallery(on.close) {
+  <dialog.Dialog class="gallery" aria-label="Choose a garden" on.close={on.close()}>
+    <header class="row">
+      <h2>"Choose a garden"</h2>
+      <button class="ghost end" on.click={on.close()}>"Close"</button>
+    </header>
+    <div class="plots">
+      for name in PlotName.all {
+        <PlotButton
+          name={name}
+          on.choose={
+            play.open(name)
+            on.close()
+          }
+        />
+      }
+    </div>
+  </dialog.Dialog>
+}
+
+view PlotButton(name: PlotName, on.choose) {
+  <button class="plain choice" aria-current={play.game.name == name} on.click={on.choose()}>
+    <canvas
+      width="384"
+      height="276"
+      aria-hidden="true"
+      on.mount={draw_thumbnail(element, play.progress.game_in(name))}
+    ></canvas>
+    <span>{name.plot().title}</span>
+    if play.progress.rosettes.get(name) is some(rosette) {
+      <small class="rosette-{rosette.name}"><Icon name={icons.award}/>{rosette.name}</small>
+    }
+  </button>
+}
+
+fn draw_thumbnail(canvas: HTMLCanvasElement, game: Game) {
+  pen = canvas.get_context("2d") else return
+  scale = F64(canvas.width) / stage.width
+  pen.scale(scale, scale)
+  still = Scene { yard: game.yard, flags: game.plot().plan.flags }
+  still.draw_garden(pen, acting.waiting_in(game.yard).stance(0.0), 0.0)
+}

@@ -1,0 +1,86 @@
+import test_tabs { css }
+import ./helpers { caption, click_spot, hover_spot, open_garden, open_page, play_a_day, use_tool }
+
+with test_tabs
+
+test "a rosette is kept after starting over, and after a reload" {
+  tab = open_page()
+  click_spot(tab, "E4")
+  play_a_day(tab)
+  click_spot(tab, "E3")
+  tab.click("Next garden")
+  expect tab.is_visible("Gnome from Gnome") and tab.is_disabled("Undo")
+  open_garden(tab, "Behind the Pot")
+  tab.click("Start over")
+  tab.reload()
+  expect tab.is_visible("0 of 1 planted")
+  tab.click("Gardens")
+  expect tab.texts(css(".choice"))[..2] == ["Behind the Pot gold", "Gnome from Gnome"]
+}
+
+test "a reload in the middle of an outing comes back to the next morning" {
+  tab = open_page()
+  open_garden(tab, "Your Own Garden")
+  tab.click("Let Mungo out")
+  tab.reload()
+  expect tab.texts(css(".facts li")) == ["Day 2", "1 tree", "3 bones"]
+  expect tab.is_visible("He's thinking of the bone at J3.")
+  expect tab.texts(css(".later")) == [
+    "Then the bone at H6: just right of lavender, two steps from a pond.",
+    "Then the bone at C2: just in front of a hedge, two steps from a rose.",
+  ]
+}
+
+test "a job that was lost before a reload can be tried again" {
+  tab = open_page()
+  play_a_day(tab)
+  tab.reload()
+  tab.click("Try again")
+  expect tab.is_visible("He's thinking of the bone at I5.")
+}
+
+test "leaving a garden ends its outing and puts down its tool" {
+  tab = open_page()
+  open_garden(tab, "Your Own Garden")
+  use_tool(tab, "Pond", "A7")
+  tab.click("Let Mungo out")
+  open_garden(tab, "Behind the Pot")
+  click_spot(tab, "E4")
+  expect caption(tab) == "E4: a pot."
+}
+
+test "starting over can be undone" {
+  tab = open_page()
+  click_spot(tab, "E4")
+  tab.click("Start over")
+  expect tab.texts(css(".tool small")) == ["1 left"] and tab.is_disabled("Start over")
+  tab.click("Undo")
+  expect tab.texts(css(".tool small")) == ["0 left"]
+}
+
+test "two tabs share a garden, and one can't undo the other's work" {
+  (first, second) = (open_page(), open_page())
+  click_spot(first, "D4")
+  use_tool(second, "Pot", "D4 E4")
+  hover_spot(first, "E4")
+  expect caption(first) == "E4: a pot." and first.is_disabled("Undo")
+
+  // Once they're in different gardens, neither disturbs the other.
+  open_garden(first, "Two Bones")
+  click_spot(first, "A2")
+  expect second.is_visible("Behind the Pot") and second.is_enabled("Undo")
+}
+
+test "a save that has been given an extra bone is refused" {
+  tab = open_page()
+  click_spot(tab, "E4")
+  saved = tab.stored(:local, "terrier") else panic("nothing was saved")
+  tab.store(
+    :local,
+    "terrier",
+    saved.replace(`"bones":[`, `"bones":[{"place":{"buried":2},"memory":[]},`),
+  )
+  tab.reload()
+  expect tab.is_visible("He's thinking of the bone at I5.")
+  expect tab.texts(css(".tool small")) == ["1 left"]
+}
