@@ -1,6 +1,7 @@
 // The canvas that the garden is drawn on.
 import browser
 import ./picture/brush { Pen }
+import ./picture/growth { Growth }
 import ./picture/marks
 import ./picture/scene { Scene }
 import ./picture/stage { Point }
@@ -21,14 +22,27 @@ live scene = Scene {
   flags: play.game.plot().plan.flags,
   cursor: if playback.is_playing { none } else { play.cursor },
   preview: play.preview?.yard,
+  is_finished: play.game.standing() == :finished,
 }
 
 fn animate(canvas: HTMLCanvasElement) {
   pen = canvas.get_context("2d") else return
+  var growth = Growth(@scene.yard.garden)
+  var last_frame: F64? = none
   loop {
     now = await Window.next_frame()
+    growth.advance(@scene.yard.garden, (now - (last_frame else now)) / 1000.0)
+    last_frame = now
+
+    // For those who ask for less motion, only an outing moves.
+    is_still = Window.matches_media("(prefers-reduced-motion: reduce)") and not playback.is_playing
     fit_to_screen(canvas, pen)
-    @scene.draw(pen, play.beat.stance(playback.seconds), now / 1000.0)
+    @scene.draw(
+      pen,
+      play.beat.stance(playback.seconds),
+      growth,
+      if is_still { 0.0 } else { now / 1000.0 },
+    )
   }
 }
 
@@ -71,6 +85,7 @@ fn caption() -> Text {
 pub view Board() {
   <canvas
     id="garden"
+    key={play.game.name}
     role="application"
     tabindex="0"
     aria-label="The garden. The arrow keys move, and Enter uses the tool."

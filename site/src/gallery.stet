@@ -3,6 +3,7 @@ import browser
 import icons { Icon }
 import widgets/dialog
 import ./picture/acting
+import ./picture/growth { Growth }
 import ./picture/scene { Scene }
 import ./picture/stage
 import ./play
@@ -49,5 +50,5 @@ fn draw_thumbnail(canvas: HTMLCanvasElement, game: Game) {
   scale = F64(canvas.width) / stage.width
   pen.scale(scale, scale)
   still = Scene { yard: game.yard, flags: game.plot().plan.flags }
-  still.draw_garden(pen, acting.waiting_in(game.yard).stance(0.0), 0.0)
+  still.draw_garden(pen, acting.waiting_in(game.yard).stance(0.0), Growth(game.yard.garden), 0.0)
 }

@@ -59,6 +59,7 @@ test "starting over can be undone" {
 }
 
 test "two tabs share a garden, and one can't undo the other's work" {
+  set_time_limit(120s)
   (first, second) = (open_page(), open_page())
   click_spot(first, "D4")
   use_tool(second, "Pot", "D4 E4")

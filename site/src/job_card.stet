@@ -14,6 +14,9 @@ pub view JobCard() {
       for fact in wording.facts(play.game, playback.is_playing) { <li class="badge">{fact}</li> }
     </ul>
     <div class="stack next-step" tabindex="-1" aria-live="polite"><NextStep/></div>
+    if plot.job is none {
+      <p class="muted">{wording.outlook(play.beat.yard.garden)}</p>
+    }
     if plot.job is some(job) and play.game.standing() != :finished {
       <details key={plot.title}><summary>"A hint"</summary><p>{job.hint}</p></details>
     }

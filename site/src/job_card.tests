@@ -1,8 +1,9 @@
 import test_tabs { becomes_true, css, wait }
-import ./helpers { caption, click_spot, color_of, open_page, play_a_day }
+import ./helpers { caption, click_spot, color_of, open_garden, open_page, play_a_day, use_tool }
 
 with test_tabs
 
+const cherry_blossom = "#f0a1be"
 const deep_hole = "#38251a"
 
 test "the first job, watched from start to finish" {
@@ -44,4 +45,28 @@ test "the garden can't be changed while he's out, and Undo calls him back" {
   expect tab.is_visible("0 of 1 planted")
   tab.click("Undo")
   expect tab.is_visible("Let Mungo out") and tab.texts(css(".tool small")) == ["0 left"]
+}
+
+test "a tree in your own garden grows up, and then his memories get longer" {
+  set_time_limit(120s)
+  tab = open_page()
+  open_garden(tab, "Your Own Garden")
+  play_a_day(tab)
+  use_tool(tab, "Cherry tree", "C4")
+  expect caption(tab) == "C4: a young cherry tree."
+  expect tab.is_visible("You have 1 grown tree. With 2, Mungo will notice 3 landmarks.")
+  expect color_of(tab, "C4", across: -26.0, down: -18.0) != cherry_blossom
+  for _ in 0..3 { play_a_day(tab) }
+  wait(2s)
+  expect color_of(tab, "C4", across: -26.0, down: -18.0) == cherry_blossom
+  expect tab.is_visible("You have 2 grown trees. With 3, a robin will move in.")
+  expect tab.count(css(".clues li")) == 2
+  for _ in 0..3 { play_a_day(tab) }
+  expect tab.is_visible(
+    "Then the bone at B2: just behind a rose, just in front of a hedge, three steps from a tree."
+  )
+
+  // Today's bone, at H1, has only one landmark in reach.
+  expect tab.texts(css(".clues li")) == ["1 three steps from a tree"]
+  expect tab.texts(css(".facts li")) == ["Day 8", "2 trees", "3 bones"]
 }

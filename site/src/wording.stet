@@ -1,8 +1,10 @@
 // The sentences that the page says about a game.
-import ./rules/garden { Tile, grown_age }
+import ./rules/garden { Garden, Tile, grown_age, grown_trees }
 import ./rules/game { Game }
 import ./rules/grid { Spot }
+import ./rules/memory { clues_noticed }
 import ./rules/walking { Distances }
+import ./rules/wildlife { Visitor }
 import ./rules/yard { Bone, Dig, Outcome, Yard }
 
 fn tile_words(tile: Tile) -> Text {
@@ -83,4 +85,21 @@ pub fn list_clues(bone: Bone) -> Text {
   } else {
     bone.memory.map(clue => clue.words()).join(", ")
   }
+}
+
+// Says what the garden will gain next as its trees grow.
+pub fn outlook(garden: Garden) -> Text {
+  grown = grown_trees(garden)
+  so_far = "You have {grown.with_noun("grown tree", "grown trees")}."
+  for count in grown + 1..grid.spot_count {
+    if clues_noticed(count) > clues_noticed(grown) {
+      return "{so_far} With {count}, Mungo will notice {clues_noticed(count)} landmarks."
+    }
+
+    if Visitor.all.first_where(visitor => visitor.trees_needed == count) is some(visitor) {
+      return "{so_far} With {count}, {visitor.noun} will move in."
+    }
+  }
+
+  "{so_far} All the wildlife in the street has moved in."
 }

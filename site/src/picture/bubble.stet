@@ -74,7 +74,8 @@ table offset_of(bearing: Bearing) -> (Int, Int) {
 }
 
 fn draw_clue(pen: Pen, clue: Clue, index: Int) {
-  at(pen, Point { y: -4.0 }, () => sketch(pen, clue, index), scale: 0.5)
+  scale = if clue.bearing == :three_steps { 0.44 } else { 0.5 }
+  at(pen, Point { y: -4.0 }, () => sketch(pen, clue, index), scale: scale)
   words(pen, marks.clue_color(index), clue.bearing.words, 0.0, 42.0, 14)
   words(pen, marks.clue_color(index), clue.landmark.noun(), 0.0, 57.0, 14)
 }

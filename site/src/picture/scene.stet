@@ -2,9 +2,11 @@
 import ../rules/grid { Spot }
 import ../rules/yard { Yard }
 import ./acting { Stance }
+import ./animals
 import ./brush { Pen, at, cream, line }
 import ./bubble
 import ./grounds
+import ./growth { Growth }
 import ./marks { Likeness }
 import ./props
 import ./scenery
@@ -18,11 +20,14 @@ pub data Scene {
   likenesses: List<Likeness> = [],
   cursor: Spot? = none,
   preview: Yard? = none,
+  is_finished: Bool = false,
 }
 
 // `seconds` drives whatever sways, drifts or flutters.
-pub fn Scene.draw(self, pen: Pen, dog: Stance, seconds: F64) {
-  @draw_garden(pen, dog, seconds)
+pub fn Scene.draw(self, pen: Pen, dog: Stance, growth: Growth, seconds: F64) {
+  @draw_garden(pen, dog, growth, seconds)
+  animals.draw(pen, @yard.garden, growth, seconds)
+  if @is_finished { scenery.petals(pen, seconds) }
   if @cursor is some(spot) { at(pen, center_of(spot), () => @draw_cursor(pen, spot)) }
   if dog.pose == :asleep {
     scenery.night(pen, dog.progress)
@@ -33,7 +38,7 @@ pub fn Scene.draw(self, pen: Pen, dog: Stance, seconds: F64) {
   terrier.draw_mood(pen, dog)
 }
 
-pub fn Scene.draw_garden(self, pen: Pen, dog: Stance, seconds: F64) {
+pub fn Scene.draw_garden(self, pen: Pen, dog: Stance, growth: Growth, seconds: F64) {
   scenery.draw(pen, seconds)
   for likeness in @likenesses { likeness.draw_glow(pen) }
   grounds.draw_flat(pen, @yard, seconds)
@@ -46,7 +51,7 @@ pub fn Scene.draw_garden(self, pen: Pen, dog: Stance, seconds: F64) {
   // The dog goes in front of his own row, and behind the next.
   end_of_his_row = grid.spot_at(grid.columns - 1, grid.row_of(dog.spot()))
   for spot in 0..grid.spot_count {
-    @draw_upright(pen, spot, seconds)
+    @draw_upright(pen, spot, growth.size_at(spot), seconds)
     if end_of_his_row == spot { terrier.draw(pen, dog, @yard.is_carrying(), seconds) }
   }
 
@@ -63,9 +68,9 @@ fn Scene.explained_spot(self, dog: Stance) -> Spot? {
   if @yard.bones[@yard.wanted].place is :buried(spot) { spot } else { none }
 }
 
-fn Scene.draw_upright(self, pen: Pen, spot: Spot, seconds: F64) {
+fn Scene.draw_upright(self, pen: Pen, spot: Spot, size: F64, seconds: F64) {
   if not grounds.is_flat(@yard.garden[spot]) {
-    grounds.draw_spot(pen, @yard.garden, spot, 1.0, seconds)
+    grounds.draw_spot(pen, @yard.garden, spot, size, seconds)
   } else if @flags.has(spot) {
     at(pen, center_of(spot), () => props.flag(pen, seconds + F64(spot)))
   }

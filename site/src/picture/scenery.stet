@@ -97,3 +97,18 @@ pub fn night(pen: Pen, progress: F64) {
     dot(pen, "#fff7d6", 330.0 + progress * 300.0, 42.0 - depth * 18.0, 15.0)
   }, opacity: depth * 1.3)
 }
+
+// Blossom drifts across a job that's finished.
+pub fn petals(pen: Pen, seconds: F64) {
+  for petal in 0..45 {
+    falls = scatter(petal) + seconds * (0.07 + scatter(petal + 50) * 0.05)
+    flutter = seconds * 1.5 + F64(petal)
+    place = Point {
+      x: scatter(petal + 100) * stage.width + flutter.sin() * 22.0,
+      y: (falls - falls.floor()) * stage.height,
+    }
+
+    color = if petal % 3 == 0 { "#fff6f8" } else { "#f9bfd4" }
+    at(pen, place, () => oval(pen, color, 0.0, 0.0, 5.5, 3.0), turn: flutter)
+  }
+}
