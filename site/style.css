@@ -59,3 +59,16 @@ aside p, aside ol, aside ul { margin: 0; }
 }
 
 .verdict.good { background: light-dark(#e4f1cd, #34452a); }
+
+.actions { display: flex; flex-wrap: wrap; }
+dialog h2 { font-family: var(--font-heading); font-size: 1.35rem; }
+dialog.help { width: min(38rem, 94vw); max-width: none; }
+
+@media (max-width: 52rem) {
+  main { grid-template-columns: minmax(0, 1fr); padding-inline: 0.4rem; }
+  h1 { padding-left: 0.4rem; font-size: 1.4rem; }
+  .actions button { padding-inline: 0.45rem; }
+
+  /* Two lines are kept for the caption, so that the tools don't move under a finger. */
+  .caption { min-height: 3em; margin-bottom: 0.4rem; }
+}

@@ -1,34 +1,56 @@
 // A game of laying out gardens for a terrier who finds his bones by landmarks.
 import icons { Icon }
+import widgets/shortcuts
 import ./barrow { Barrow }
 import ./board { Board }
 import ./gallery { Gallery }
+import ./help { Help, Shortcut }
 import ./job_card { Diary, JobCard }
 import ./memory_card { MemoryCard }
 import ./play
+import ./playback
 
-var is_choosing = false
+var shows_gallery = false
+var shows_help = false
+var listener = shortcuts.Listener()
+
+fn obey(shortcut: Shortcut) {
+  match shortcut {
+    :let_out => play.let_out()
+    :skip => playback.skip_to_end()
+    :next_tool => play.pick_next()
+    :undo => play.step_back()
+    :gardens => @shows_gallery = true
+    :help => @shows_help = true
+  }
+}
 
 view Page() {
-  <main>
+  <main on.keydown={if @listener.press(event, help.commands) is some(shortcut) { obey(shortcut) }}>
     <Header/>
-    <div class="plot"><Board/><Barrow/></div>
+    <div><Board/><Barrow/></div>
     <aside><JobCard/><MemoryCard/><Diary/></aside>
-    if @is_choosing { <Gallery on.close={@is_choosing = false}/> }
+    if @shows_gallery { <Gallery on.close={@shows_gallery = false}/> }
+    if @shows_help { <Help on.close={@shows_help = false}/> }
   </main>
 }
 
 view Header() {
   <header>
     <h1>"Where the Terrier Dug"</h1>
-    <button class="ghost" disabled={not play.can_undo} on.click={play.step_back()}>
-      <Icon name={icons.undo_2}/>"Undo"
-    </button>
-    <button class="ghost" disabled={play.is_untouched} on.click={play.start_over()}>
-      <Icon name={icons.rotate_ccw}/>"Start over"
-    </button>
-    <button class="ghost" on.click={@is_choosing = true}>
-      <Icon name={icons.fence}/>"Gardens"
-    </button>
+    <div class="actions">
+      <button class="ghost" disabled={not play.can_undo} on.click={play.step_back()}>
+        <Icon name={icons.undo_2}/>"Undo"
+      </button>
+      <button class="ghost" disabled={play.is_untouched} on.click={play.start_over()}>
+        <Icon name={icons.rotate_ccw}/>"Start over"
+      </button>
+      <button class="ghost" on.click={@shows_gallery = true}>
+        <Icon name={icons.fence}/>"Gardens"
+      </button>
+      <button class="ghost" on.click={@shows_help = true}>
+        <Icon name={icons.book_open}/>"Help"
+      </button>
+    </div>
   </header>
 }

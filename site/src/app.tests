@@ -1,5 +1,5 @@
 import test_tabs { css, wait }
-import ./helpers { caption, click_spot, color_of, hover_spot, open_page, use_tool }
+import ./helpers { caption, click_spot, color_of, hover_spot, open_page, pixel_of, use_tool }
 
 with test_tabs
 
@@ -52,4 +52,39 @@ test "the garden can be worked from the keyboard, and the cursor stops at its ed
   expect caption(tab) == "A3: a pot."
   tab.click("Undo")
   expect tab.texts(css(".tool small")) == ["1 left"]
+}
+
+test "the first job can be done by keys alone" {
+  tab = open_page()
+  tab.focus(css("#garden"))
+  for key in "right right right down down enter m m s up enter".words() { tab.press(key) }
+  expect tab.is_visible("1 of 1 planted")
+  tab.press("ctrl+z")
+  expect tab.is_visible("0 of 1 planted")
+  tab.press("t")
+  expect tab.texts(css(".tool[aria-pressed=true]")) == ["Rake"]
+  tab.press("t")
+  expect tab.texts(css(".tool[aria-pressed=true]")) == ["Pot 0 left"]
+}
+
+test "no shortcut reaches the garden from behind the help" {
+  tab = open_page()
+  tab.click("Help")
+  tab.press("m")
+  tab.press("escape")
+  expect tab.is_visible("Let Mungo out")
+}
+
+test "on a phone the page fits, a tap places a piece, and an interrupted touch doesn't" {
+  tab = open_page()
+  tab.resize(360, 740)
+  wait(200ms)
+  expect not tab.overflows_horizontally(css("html"))
+  (x, y) = pixel_of(tab, "E4")
+  tab.finger_down(css("#garden"), x, y)
+  tab.cancel_touch()
+  expect tab.texts(css(".tool small")) == ["1 left"]
+  tab.finger_down(css("#garden"), x, y)
+  tab.finger_up()
+  expect caption(tab) == "E4: a pot."
 }

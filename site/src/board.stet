@@ -86,7 +86,7 @@ pub view Board() {
   <canvas
     id="garden"
     key={play.game.name}
-    role="application"
+    role="button"
     tabindex="0"
     aria-label="The garden. The arrow keys move, and Enter uses the tool."
     on.mount={await animate(element)}

@@ -55,6 +55,12 @@ pub fn pick(chosen: Tool) {
   @refusal = none
 }
 
+pub fn pick_next() {
+  choices = @game.tools()
+  place = choices.find(@tool) else panic("the tool in hand is one of this garden's")
+  pick(choices[(place + 1) % choices.size])
+}
+
 pub fn show_matches(is_on: Bool) { @shows_matches = is_on }
 
 pub fn point_at(spot: Spot?) {

@@ -1,0 +1,53 @@
+// The rules in the player's words, and the keyboard shortcuts.
+import widgets/dialog
+import widgets/shortcuts { Command }
+import ./rules/garden { grown_age }
+import ./rules/outing { patience }
+
+pub type Shortcut = let_out | skip | next_tool | undo | gardens | help
+
+pub const commands: List<Command<Shortcut>> = [
+  Command { id: Shortcut.let_out, label: "Let Mungo out", keys: "m" },
+  Command { id: Shortcut.skip, label: "Skip to morning", keys: "s" },
+  Command { id: Shortcut.next_tool, label: "Next tool", keys: "t" },
+  Command { id: Shortcut.undo, label: "Undo", keys: "mod+z" },
+  Command { id: Shortcut.gardens, label: "Choose a garden", keys: "g" },
+  Command { id: Shortcut.help, label: "How to play", keys: "?" },
+]
+
+pub view Help(on.close) {
+  <dialog.Dialog class="help" aria-label="How to play" on.close={on.close()}>
+    <header class="row">
+      <h2>"How to fool a terrier"</h2>
+      <button class="ghost end" on.click={on.close()}>"Close"</button>
+    </header>
+    <p>
+      <b>"Mungo knows a bone only by its landmarks. "</b>
+      "He digs at the spot of lawn that matches most of them, out of those that he can reach. "
+      "In a tie he takes the shortest walk from where he stands, and then the spot furthest back "
+      "and left."
+    </p>
+    <p>
+      <b>"Trees go only in his holes, "</b>
+      "so build a look-alike corner wherever you want one. A tree is grown after {grown_age} "
+      "nights, and then it's a landmark too."
+    </p>
+    <p>
+      <b>"He gives up after {patience} empty holes. "</b>
+      "If he finds a bone first, he carries it to the next best match, buries it, and learns "
+      "that place's landmarks instead."
+    </p>
+    <p>
+      <b>"A diagonal is two steps, "</b>
+      "and “behind” is toward the fence. He walks on lawn and paths, and hops over holes. "
+      "Everything else is in his way, though he can still see the landmarks beyond it."
+    </p>
+    <p>
+      <b>"To pick a piece up, "</b>
+      "use its own tool on it, or the rake. A job's rosette goes by the most pieces that you had "
+      "out on any one day."
+    </p>
+    <shortcuts.Sheet commands={commands}/>
+    <p class="muted">"In the garden, the arrow keys move and Enter uses the tool."</p>
+  </dialog.Dialog>
+}
