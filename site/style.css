@@ -48,8 +48,7 @@ aside p, aside ol, aside ul { margin: 0; }
 .facts { display: flex; flex-wrap: wrap; gap: 0.25rem; padding: 0; }
 .facts li { margin: 0; }
 .next-step { outline: none; }
-.next-step button { width: 100%; }
-.next-step .primary { min-height: 2.7rem; font-size: 1.05rem; }
+.next-step button { width: 100%; min-height: 2.7rem; font-size: 1.05rem; }
 
 .verdict {
   padding: 0.6rem 0.75rem;

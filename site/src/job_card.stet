@@ -25,8 +25,6 @@ pub view JobCard() {
 
 view NextStep() {
   if playback.is_playing {
-    // Skip isn't where the button that started the outing was, or a double click would press it.
-    <button class="primary" disabled>"Mungo is out…"</button>
     <button on.click={playback.skip_to_end()}>
       <Icon name={icons.fast_forward}/>"Skip to morning"
     </button>
@@ -54,11 +52,12 @@ view NextStep() {
 }
 
 pub view Diary() {
-  if playback.digs_seen.is_empty() { return }
+  if playback.digs_seen.is_empty() and not playback.was_stuck { return }
   <section class="card stack" aria-label="Where he dug">
     <h2>"Where he dug"</h2>
     <ol class="diary" aria-live="polite">
       for i, dig in playback.digs_seen key i { <li>{wording.describe_dig(dig)}</li> }
     </ol>
+    if playback.was_stuck { <p>"He went home early, with no lawn left in reach."</p> }
   </section>
 }

@@ -70,3 +70,17 @@ test "a tree in your own garden grows up, and then his memories get longer" {
   expect tab.texts(css(".clues li")) == ["1 three steps from a tree"]
   expect tab.texts(css(".facts li")) == ["Day 8", "2 trees", "3 bones"]
 }
+
+test "hedged in, he goes home early, and the page says why" {
+  excuse = "He went home early, with no lawn left in reach."
+  tab = open_page()
+  open_garden(tab, "Your Own Garden")
+  use_tool(tab, "Rake", "F3")
+  use_tool(tab, "Hedge", "E2 G2 F3")
+  play_a_day(tab)
+  expect tab.is_visible(excuse) and tab.count(css(".diary li")) == 0
+  click_spot(tab, "G2")
+  play_a_day(tab)
+  expect not tab.is_visible(excuse)
+  expect tab.texts(css(".diary li")) == ["J3: found a bone", "I2: buried it again"]
+}

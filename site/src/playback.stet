@@ -4,6 +4,7 @@ import ./rules/outing { Outing }
 import ./rules/yard { Dig }
 
 var digs: List<Dig> = []
+var ended_early = false
 var beats: List<Beat> = []
 var beats_done: Size = 0
 
@@ -12,11 +13,13 @@ pub var seconds = 0.0
 
 pub live beat: Beat? = @beats.get(@beats_done)
 pub live is_playing = @beat is not none
+pub live was_stuck = @ended_early and not @is_playing
 pub live digs_seen: List<Dig> = @digs[..@beat?.digs_done else @digs.size]
 
 pub fn start(outing: Outing) {
   clear()
   @digs = outing.stops.map(stop => stop.dig)
+  @ended_early = outing.ended_early()
   @beats = acting.script(outing)
 }
 
@@ -24,6 +27,7 @@ pub fn skip_to_end() { @beats_done = @beats.size }
 
 pub fn clear() {
   @digs = []
+  @ended_early = false
   @beats = []
   @beats_done = 0
   @seconds = 0.0

@@ -9,6 +9,13 @@ pub const patience = 4
 pub data Stop { dig: Dig, after: Yard }
 pub data Outing { before: Yard, stops: List<Stop>, way_home: List<Spot> }
 
+// This is true if he stopped only because there was nowhere left to dig.
+pub fn Outing.ended_early(self) -> Bool {
+  empty_holes(@stops) < patience and @stops.last()?.dig.outcome != :reburied
+}
+
+fn empty_holes(stops: [Stop]) -> Int { stops.count(stop => stop.dig.outcome == :nothing) }
+
 pub fn let_out(edit yard: Yard) -> Outing {
   claim yard.bones.size == (old yard).bones.size
   claim if result.stops.all(stop => stop.dig.outcome == :nothing) { yard.bones == (old yard).bones }
@@ -18,7 +25,7 @@ pub fn let_out(edit yard: Yard) -> Outing {
 
   before = copy yard
   var stops = List<Stop>()
-  while stops.count(stop => stop.dig.outcome == :nothing) < patience {
+  while empty_holes(stops) < patience {
     dig = yard.dig() else break
     stops.push(Stop { dig, after: yard })
     if dig.outcome == :reburied { break }
