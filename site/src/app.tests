@@ -88,3 +88,8 @@ test "on a phone the page fits, a tap places a piece, and an interrupted touch d
   tab.finger_up()
   expect caption(tab) == "E4: a pot."
 }
+
+test "random use doesn't break the page" {
+  set_time_limit(120s)
+  open_page().run_random_steps(40)
+}

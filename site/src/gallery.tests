@@ -85,3 +85,11 @@ test "a save that has been given an extra bone is refused" {
   expect tab.is_visible("He's thinking of the bone at I5.")
   expect tab.texts(css(".tool small")) == ["1 left"]
 }
+
+test "a step that was undone stays undone after a reload" {
+  tab = open_page()
+  click_spot(tab, "E4")
+  tab.click("Undo")
+  tab.reload()
+  expect tab.texts(css(".tool small")) == ["1 left"]
+}

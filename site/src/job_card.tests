@@ -84,3 +84,12 @@ test "hedged in, he goes home early, and the page says why" {
   expect not tab.is_visible(excuse)
   expect tab.texts(css(".diary li")) == ["J3: found a bone", "I2: buried it again"]
 }
+
+test "only the flags that he missed are named" {
+  tab = open_page()
+  open_garden(tab, "Gnome from Gnome")
+  use_tool(tab, "Gnome", "H3")
+  use_tool(tab, "Lavender", "F4")
+  play_a_day(tab)
+  expect tab.is_visible("Time's up, and there's no hole at E5.")
+}

@@ -1,0 +1,63 @@
+// These read back the parts of the picture that a player plans by.
+import test_tabs { wait }
+import ./helpers { color_of, hover_spot, open_garden, open_page, use_tool }
+
+with test_tabs
+
+const bone_white = "#fffaf0"
+const flag_orange = "#ff7a33"
+const gnome_hat = "#dc3b34"
+const glow = "#f3e47e"
+const second_clue = "#2563b0"
+const tick_green = "#2f8a3c"
+const cross_red = "#c9362c"
+
+test "the flags are drawn, and today's bone is brighter than tomorrow's" {
+  tab = open_page()
+  open_garden(tab, "Two Bones")
+  for flag in ["D3", "H3", "E6", "G6"] {
+    expect color_of(tab, flag, across: 7.0, down: -27.0) == flag_orange
+  }
+
+  expect color_of(tab, "B6", across: 6.0, down: -5.0) == bone_white
+  expect color_of(tab, "J6", across: 6.0, down: -5.0) != bone_white
+}
+
+test "the ring goes round the rose that matches the spot at the cursor" {
+  tab = open_page()
+  expect color_of(tab, "K5", across: 18.0, down: -33.0) == second_clue
+  hover_spot(tab, "E3")
+  expect color_of(tab, "K5", across: 18.0, down: -33.0) != second_clue
+  expect color_of(tab, "G3", across: 18.0, down: -33.0) == second_clue
+}
+
+test "a bone that's shut in stops glowing, and his bubble crosses off the clue that he does without" {
+  tab = open_page()
+  tab.set_reduced_motion(true)
+  open_garden(tab, "One of a Kind")
+
+  // For "just left of a gnome", the bubble has the gnome on the right.
+  expect color_of(tab, "D1", down: -137.0) == gnome_hat
+  expect color_of(tab, "H4", across: -25.0, down: -22.0) == glow
+  use_tool(tab, "Gnome", "G4")
+  use_tool(tab, "Hedge", "H5")
+  expect color_of(tab, "H4", across: -25.0, down: -22.0) != glow
+
+  tab.click("Let Mungo out")
+  wait(1500ms)
+  expect color_of(tab, "F1", across: -17.0, down: -149.0) == cross_red
+  expect color_of(tab, "H1", across: -3.0, down: -145.0) == tick_green
+}
+
+test "he's seen crossing the lawn on the way to his bone" {
+  tab = open_page()
+  tab.set_frame_rate(30)
+  empty_lawn = color_of(tab, "E2")
+  tab.click("Let Mungo out")
+
+  // His third step ends 570 ms in, and reading a color waits for 200 of those.
+  wait(400ms)
+  expect color_of(tab, "E2") != empty_lawn
+  wait(400ms)
+  expect color_of(tab, "E2") == empty_lawn
+}
