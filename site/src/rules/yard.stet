@@ -91,6 +91,7 @@ pub fn Yard.dig(edit self) -> Dig? {
     identical(self, old self) and every choice: Choice { not @search().allows(choice) }
   }
 
+  claim if result is not none { (@garden[@dog] == :hole) == not (old self).is_carrying() }
   claim only_the_dog_moved_bones(old self, self)
   claim every spot: Spot {
     @garden[spot] == (old @garden)[spot] or (spot == @dog and @garden[spot] == :hole)
@@ -153,6 +154,7 @@ pub fn Yard.work(edit self, tool: Tool, spot: Spot) {
   claim if fails { identical(self, old self) }
   claim if succeeds and @garden[spot].is_tree() { (old @garden)[spot] == :hole }
   claim if succeeds { @garden[spot] != :hole }
+  claim if tool is :sapling(_) and (old @garden)[spot] == :hole { @garden[spot].is_tree() }
 
   if @bone_under(spot) is not none { fail Refusal.bone_below }
   @garden[spot] = tool.used_on(@garden[spot])
