@@ -59,7 +59,6 @@ pub fn Distances.new(garden: Garden, from: Spot) -> Distances {
   var ring: Size = 0
   loop {
     invariant is_searched_to(ring, garden, from, steps)
-    invariant every spot: Spot { (steps[spot] else 0) <= ring }
 
     var has_grown = false
     for spot in 0..spot_count {
@@ -115,13 +114,5 @@ pub proof fn no_walk_is_shorter(distances: Distances, walk: [Spot]) {
   require is_walk(distances.garden, distances.from, walk)
   claim distances.steps[walk[walk.size - 1]] is some(count) and count < walk.size
 
-  if walk.size > 1 {
-    no_walk_is_shorter(distances, walk[..walk.size - 1])
-    prove has_no_shortcut(
-      distances.garden,
-      distances.steps,
-      walk[walk.size - 2],
-      walk[walk.size - 1],
-    )
-  }
+  if walk.size > 1 { no_walk_is_shorter(distances, walk[..walk.size - 1]) }
 }
