@@ -1,4 +1,4 @@
-import test_tabs { css }
+import test_tabs { BrowserTab, css }
 import ./helpers { caption, click_spot, hover_spot, open_garden, open_page, play_a_day, use_tool }
 
 with test_tabs
@@ -92,4 +92,32 @@ test "a step that was undone stays undone after a reload" {
   tab.click("Undo")
   tab.reload()
   expect tab.texts(css(".tool small")) == ["1 left"]
+}
+
+fn reload_with_edited_save(tab: BrowserTab, from: Str, to: Str) {
+  saved = tab.stored(:local, "terrier") else panic("nothing was saved")
+  expect saved.contains(from)
+  tab.store(:local, "terrier", saved.replace(from, to))
+  tab.reload()
+}
+
+test "a garden whose save is refused starts afresh, and the others keep their rosettes and trees" {
+  set_time_limit(120s)
+  tab = open_page()
+  click_spot(tab, "E4")
+  play_a_day(tab)
+  click_spot(tab, "E3")
+  tab.click("Next garden")
+  click_spot(tab, "H3")
+  reload_with_edited_save(tab, `"wanted":0,"dog":20`, `"wanted":4,"dog":20`)
+  expect tab.is_visible("Gnome from Gnome")
+  expect tab.texts(css(".tool small")) == ["2 left", "2 left"]
+
+  // This saves over the damaged text, of which a copy is kept.
+  open_garden(tab, "Behind the Pot")
+  tab.reload()
+  expect (tab.stored(:local, "terrier.replaced") else "").contains(`"wanted":4`)
+  expect tab.is_visible("1 of 1 planted")
+  tab.click("Gardens")
+  expect tab.texts(css(".choice"))[..2] == ["Behind the Pot gold", "Gnome from Gnome"]
 }

@@ -1,5 +1,5 @@
 // Everything that's kept between visits.
-import json { Json }
+import json { Json, RawJson }
 import ./game { Game, Rosette }
 import ./plots { PlotName }
 
@@ -10,6 +10,33 @@ pub data Progress {
 }
 
 pub Progress is Json
+
+// This is a saved Progress whose parts have yet to be read.
+data Parts is Json {
+  last_played: RawJson? = none,
+  games: List<RawJson> = [],
+  rosettes: List<RawJson> = [],
+}
+
+// A game or a rosette that can't be read is left out, so that it doesn't cost the player the rest.
+pub fn Progress.read(text: Str) -> Progress? {
+  claim if json.try_decode<Progress>(text) is some(whole) { identical(result, some(whole)) }
+
+  if json.try_decode<Progress>(text) is some(whole) { return whole }
+  parts = try json.try_decode<Parts>(text)
+  var progress = Progress { games: parts.games.filter_map(read_part<Game>) }
+  for (name, rosette) in parts.rosettes.filter_map(read_part<(PlotName, Rosette)>) {
+    progress.rosettes[name] = rosette
+  }
+
+  if parts.last_played is some(part) and read_part<PlotName>(part) is some(name) {
+    progress.last_played = name
+  }
+
+  progress
+}
+
+fn read_part<T: Json + Owned>(part: RawJson) -> T? { json.try_decode<T>(part.text()) }
 
 pub fn Progress.game_in(self, name: PlotName) -> Game {
   claim result.name == name
