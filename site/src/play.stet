@@ -9,7 +9,12 @@ import ./rules/plots { PlotName }
 import ./rules/progress { Progress }
 import ./rules/tools { Refusal, Tool }
 
-live saved = storage.slot("terrier", Progress {}, from_text: Progress.read, on.outside_change: follow_other_tab())
+live saved = storage.slot(
+  "terrier",
+  Progress {},
+  from_text: Progress.read,
+  on.outside_change: follow_other_tab(),
+)
 
 pub live progress = @saved.value
 pub var game: Game = @progress.game_in(@progress.last_played)

@@ -40,6 +40,11 @@ fn read_part<T: Json + Owned>(part: RawJson) -> T? { json.try_decode<T>(part.tex
 
 pub fn Progress.game_in(self, name: PlotName) -> Game {
   claim result.name == name
+  claim if @games.any(game => game.name == name) {
+    @games.has(result)
+  } else {
+    result == Game(name)
+  }
 
   @games.first_where(game => game.name == name) else Game(name)
 }
@@ -48,6 +53,21 @@ pub fn Progress.keep(edit self, game: Game) {
   // Playing a job again never costs the player a rosette, or turns a gold one to silver.
   claim every name, rosette in old @rosettes {
     @rosettes.get(name) == rosette or @rosettes.get(name) == :gold
+  }
+
+  // The game's own rosette is recorded, and it's the only one that can be new.
+  claim if game.rosette() is some(won) {
+    @rosettes.get(game.name) is some(kept) and (kept == won or kept == :gold)
+  }
+
+  claim every name, rosette in @rosettes {
+    (old @rosettes).get(name) == rosette or (name == game.name and game.rosette() == rosette)
+  }
+
+  // The player comes back to this game, and finds the other gardens as they were.
+  claim @last_played == game.name and @game_in(game.name) == game
+  claim every other: Game {
+    other.name == game.name or @games.has(other) == (old @games).has(other)
   }
 
   @last_played = game.name
