@@ -121,3 +121,13 @@ test "a garden whose save is refused starts afresh, and the others keep their ro
   tab.click("Gardens")
   expect tab.texts(css(".choice"))[..2] == ["Behind the Pot gold", "Gnome from Gnome"]
 }
+
+test "a save that has moved his home off the mat is refused, and he can still be let out" {
+  tab = open_page()
+  open_garden(tab, "Gnome from Gnome")
+  click_spot(tab, "H3")
+  reload_with_edited_save(tab, `"home":20`, `"home":0`)
+  expect tab.texts(css(".tool small")) == ["2 left", "2 left"]
+  play_a_day(tab)
+  expect tab.is_visible("B6: found a bone")
+}

@@ -16,6 +16,8 @@ pub type Game {
 }
   // The number of bones never changes.
   claim @yard.bones.size == @name.plot().plan.bones.size
+  // Between outings he's on his mat, which never moves.
+  claim @yard.home == @name.plot().plan.home and @yard.dog == @yard.home
 
 pub Game is Json
 

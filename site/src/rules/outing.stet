@@ -1,6 +1,7 @@
 // One day in the dog's life: he digs until he has moved a bone or given up, and then goes home.
 import ./grid { Spot }
 import ./yard { Dig, Yard }
+import ./walking
 
 // He gives up after this many empty holes.
 pub const patience = 4
@@ -17,6 +18,8 @@ pub fn Outing.ended_early(self) -> Bool {
 fn empty_holes(stops: [Stop]) -> Int { stops.count(stop => stop.dig.outcome == :nothing) }
 
 pub fn let_out(edit yard: Yard) -> Outing {
+  proved require yard.dog == yard.home
+  claim yard.home == (old yard).home and yard.dog == yard.home
   claim yard.bones.size == (old yard).bones.size
   claim if result.stops.all(stop => stop.dig.outcome == :nothing) { yard.bones == (old yard).bones }
   claim every spot: Spot {
@@ -26,7 +29,12 @@ pub fn let_out(edit yard: Yard) -> Outing {
   before = copy yard
   var stops = List<Stop>()
   while empty_holes(stops) < patience {
+    invariant yard.garden[yard.dog].is_walkable()
+    invariant yard.home == before.home and walking.leads_to(yard.garden, yard.dog, yard.home)
+
+    spec last = yard
     dig = yard.dig() else break
+    proof walking.walks_lead_back(last.garden, last.dog, dig.choice.walk)
     stops.push(Stop { dig, after: yard })
     if dig.outcome == :reburied { break }
   }

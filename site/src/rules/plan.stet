@@ -4,6 +4,7 @@ import ./grid { Spot, spot_count }
 
 // `flags` mark where the garden's owner wants trees.
 pub data Plan { garden: Garden, home: Spot, bones: List<Spot>, flags: List<Spot> }
+  where garden[home] == :mat
 
 // An x is a flag and a digit is a bone, and both are on the lawn.
 table tile_for(mark: Str) -> Tile? {

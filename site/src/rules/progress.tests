@@ -26,6 +26,9 @@ test "a damaged game is all that's lost" {
     (`"wanted":0,"dog":20`, `"wanted":4,"dog":20`),
     (`"dog":20`, `"dog":77`),
     (`"dog":20,`, ""),
+    (`"dog":20`, `"dog":19`),
+    (`"home":20`, `"home":0`),
+    (`"dog":20,"home":20`, `"dog":19,"home":19`),
     (`"name":"gnome_from_gnome"`, `"name":"gnome_alone"`),
   )
   whole = two_gardens()

@@ -116,3 +116,24 @@ pub proof fn no_walk_is_shorter(distances: Distances, walk: [Spot]) {
 
   if walk.size > 1 { no_walk_is_shorter(distances, walk[..walk.size - 1]) }
 }
+
+// Anyone who can get to `from` can get to `to`, here or in any garden with the same obstacles.
+pub spec fn leads_to(garden: Garden, from: Spot, to: Spot) -> Bool {
+  every distances: Distances {
+    if have_same_obstacles(garden, distances.garden) and distances.steps[from] is not none {
+      distances.steps[to] is not none
+    }
+  }
+}
+
+pub spec fn have_same_obstacles(a: Garden, b: Garden) -> Bool {
+  every spot: Spot { a[spot].is_walkable() == b[spot].is_walkable() }
+}
+
+// He can always go back the way he came.
+pub proof fn walks_lead_back(garden: Garden, from: Spot, walk: [Spot]) {
+  require is_walk(garden, from, walk) and garden[from].is_walkable()
+  claim leads_to(garden, walk[walk.size - 1], from)
+
+  if walk.size > 1 { walks_lead_back(garden, from, walk[..walk.size - 1]) }
+}

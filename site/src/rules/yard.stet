@@ -25,6 +25,7 @@ pub type Yard {
     if bone.place is :buried(spot) { @garden[spot] == :lawn } else { i == @wanted }
   }
   claim are_apart(@bones)
+  claim @garden[@home] == :mat
 
 pub Place is Json
 pub Bone is Json
@@ -42,6 +43,7 @@ fn are_apart(bones: [Bone]) -> Bool {
 
 pub fn Yard.new(plan: Plan) -> Yard {
   claim result.bones.size == plan.bones.size
+  claim result.garden == plan.garden and result.home == plan.home and result.dog == plan.home
 
   bones = plan.bones.map(spot => Bone { place: :buried(spot), memory: memorize(plan.garden, spot) })
   if bones.is_empty()
@@ -93,6 +95,7 @@ pub fn Yard.dig(edit self) -> Dig? {
 
   claim if result is not none { (@garden[@dog] == :hole) == not (old self).is_carrying() }
   claim only_the_dog_moved_bones(old self, self)
+  claim @home == old @home
   claim every spot: Spot {
     @garden[spot] == (old @garden)[spot] or (spot == @dog and @garden[spot] == :hole)
   }
@@ -124,11 +127,11 @@ pub spec fn only_the_dog_moved_bones(before: Yard, after: Yard) -> Bool {
 
 // Returns his walk back to the mat.
 pub fn Yard.go_home(edit self) -> List<Spot> {
+  proved require walking.leads_to(@garden, @dog, @home)
   claim identical(self, Yard { ..old self, dog: @home })
   claim walking.is_walk(@garden, old @dog, result) and result.last() == @home
 
   distances = Distances(@garden, @dog)
-  if distances.steps[@home] is none { panic("he can always go back the way he came") }
   @dog = @home
   distances.walk_to(@home)
 }
@@ -141,7 +144,7 @@ pub fn Yard.think_of_next_bone(edit self) {
 }
 
 pub fn Yard.grow_trees(edit self) {
-  claim identical(@bones, old @bones)
+  claim identical(self, Yard { ..old self, garden: @garden })
   claim every spot: Spot { @garden[spot] == (old @garden)[spot].a_night_older() }
 
   for edit tile in @garden { tile = tile.a_night_older() }
