@@ -19,6 +19,8 @@ fn empty_holes(stops: [Stop]) -> Int { stops.count(stop => stop.dig.outcome == :
 
 pub fn let_out(edit yard: Yard) -> Outing {
   proved require yard.dog == yard.home
+  claim never panics except ["deep recursion"]
+  claim terminates
   claim yard.home == (old yard).home and yard.dog == yard.home
   claim yard.bones.size == (old yard).bones.size
   claim if result.stops.all(stop => stop.dig.outcome == :nothing) { yard.bones == (old yard).bones }
@@ -29,6 +31,7 @@ pub fn let_out(edit yard: Yard) -> Outing {
   before = copy yard
   var stops = List<Stop>()
   while empty_holes(stops) < patience {
+    decreases (patience - empty_holes(stops), Int(not yard.is_carrying()))
     invariant yard.garden[yard.dog].is_walkable()
     invariant yard.home == before.home and walking.leads_to(yard.garden, yard.dog, yard.home)
 

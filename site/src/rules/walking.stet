@@ -50,6 +50,8 @@ spec fn is_searched_to(ring: Int, garden: Garden, from: Spot, steps: [Size?]) ->
   }
 }
 
+spec fn unreached(steps: [Size?]) -> Int { steps.count(count => count is none) }
+
 // This searches outward in rings, each a step further than the last.
 pub fn Distances.new(garden: Garden, from: Spot) -> Distances {
   claim result.garden == garden and result.from == from
@@ -58,10 +60,13 @@ pub fn Distances.new(garden: Garden, from: Spot) -> Distances {
   steps[from] = 0
   var ring: Size = 0
   loop {
+    decreases spot_count - ring
+    invariant ring + unreached(steps) <= spot_count
     invariant is_searched_to(ring, garden, from, steps)
 
     var has_grown = false
     for spot in 0..spot_count {
+      invariant ring + Int(has_grown) + unreached(steps) <= spot_count
       invariant is_searched_to(ring, garden, from, steps)
       invariant every other: Spot {
         (steps[other] else 0) <= if has_grown { ring + 1 } else { ring }
@@ -100,6 +105,7 @@ pub fn Distances.walk_to(self, goal: Spot) -> List<Spot> {
   proved require @steps[goal] is not none
   claim is_walk(@garden, @from, result) and result.last() == goal
   claim @steps[goal] == result.size - 1
+  decreases @steps[goal] else 0
 
   if goal == @from { return [goal] }
   count = @steps[goal] else panic("the goal was reached")
