@@ -1,7 +1,7 @@
 // The dog knows a place only by the landmarks around it.
 import json { Json }
 import ./garden { Garden, Piece, Tile, grown_trees }
-import ./grid { Spot, column_of, row_of, spot_count, steps_between }
+import ./grid { Spot, column_of, columns, row_of, spot_count, steps_between }
 
 pub type Landmark = piece(Piece) | tree
 
@@ -33,7 +33,22 @@ pub fn landmark_on(tile: Tile) -> Landmark? {
   }
 }
 
+pub spec fn Bearing.steps(self) -> Int {
+  match self {
+    :two_steps => 2
+    :three_steps => 3
+    else => 1
+  }
+}
+
 pub fn bearing_of(spot: Spot, landmark: Spot) -> Bearing? {
+  claim (result == :behind) == (spot == landmark - columns)
+  claim (result == :in_front) == (spot == landmark + columns)
+  claim (result == :left) == (spot == landmark - 1 and row_of(spot) == row_of(landmark))
+  claim (result == :right) == (spot == landmark + 1 and row_of(spot) == row_of(landmark))
+  claim (result is not none) == (1 <= steps_between(spot, landmark) <= 3)
+  claim if result is some(bearing) { bearing.steps() == steps_between(spot, landmark) }
+
   match steps_between(spot, landmark) {
     1 if row_of(spot) < row_of(landmark) => :behind
     1 if row_of(spot) > row_of(landmark) => :in_front
@@ -81,12 +96,33 @@ pub table clues_noticed(grown_tree_count: Int) -> Int {
 
 // He notes the closest landmarks, and only one of each kind.
 pub fn memorize(garden: Garden, spot: Spot) -> Memory {
+  spec trees = grown_trees(garden)
+  spec room = if trees >= 5 { 4 } else if trees >= 2 { 3 } else { 2 }
   claim every clue in result { clue.fits(garden, spot) }
+  claim result.size <= room and has_no_kind_twice(result)
+  claim every other: Spot { accounts_for(result, room, garden, spot, other) }
 
   limit = clues_noticed(grown_trees(garden))
   var clues = List<Clue>()
-  for bearing in Bearing.all {
+  for done, bearing in Bearing.all {
+    invariant clues.size <= limit and has_no_kind_twice(clues)
+    invariant every clue in clues { Int(clue.bearing) < done }
+    invariant every seen: Spot {
+      if bearing_of(spot, seen) is some(its) and Int(its) < done {
+        accounts_for(clues, limit, garden, spot, seen)
+      }
+    }
+
     for other in 0..spot_count {
+      invariant clues.size <= limit and has_no_kind_twice(clues)
+      invariant every clue in clues { Int(clue.bearing) <= done }
+      invariant every seen: Spot {
+        if bearing_of(spot, seen) is some(its)
+            and (Int(its) < done or (its == bearing and seen < other)) {
+          accounts_for(clues, limit, garden, spot, seen)
+        }
+      }
+
       if bearing_of(spot, other) != bearing { continue }
       landmark = landmark_on(garden[other]) else continue
       if clues.size < limit and clues.all(clue => clue.landmark != landmark) {
@@ -96,4 +132,28 @@ pub fn memorize(garden: Garden, spot: Spot) -> Memory {
   }
 
   clues
+}
+
+pub spec fn has_no_kind_twice(clues: [Clue]) -> Bool {
+  every later in 0..clues.size {
+    every earlier in 0..later { clues[earlier].landmark != clues[later].landmark }
+  }
+}
+
+// If `other` has a landmark within three steps, he remembers one of its kind that's no further, or
+// else his memory is full of landmarks that are no further.
+pub spec fn accounts_for(
+  clues: [Clue],
+  room: Int,
+  garden: Garden,
+  spot: Spot,
+  other: Spot,
+) -> Bool {
+  steps = steps_between(spot, other)
+  if landmark_on(garden[other]) is some(landmark) and 1 <= steps <= 3 {
+    (any clue in clues { clue.landmark == landmark and clue.bearing.steps() <= steps })
+      or (clues.size == room and every clue in clues { clue.bearing.steps() <= steps })
+  } else {
+    true
+  }
 }
