@@ -115,6 +115,12 @@ fn Game.refusal_by_job(self, tool: Tool, spot: Spot) -> Refusal? {
 
 // Plays a day. It's none if the job has no more days, or needs no more holes.
 pub fn Game.let_out(edit self) -> Outing? {
+  claim (result is not none) == ((old self).standing() == :laying_out)
+  claim if result is none { identical(self, old self) }
+  claim if result is some(day) {
+    day.before == old @yard and day.is_followed_by(@yard) and @days_gone == old @days_gone + 1
+  }
+
   if @standing() != :laying_out { return none }
   @pieces_used = max(@pieces_used, @pieces_out().size)
   @days_gone += 1

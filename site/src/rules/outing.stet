@@ -1,17 +1,90 @@
 // One day in the dog's life: he digs until he has moved a bone or given up, and then goes home.
 import ./grid { Spot }
-import ./yard { Dig, Yard }
+import ./yard { Dig, Outcome, Place, Yard, is_dig }
 import ./walking
+import ./choosing { Choice }
 
 // He gives up after this many empty holes.
 pub const patience = 4
 
 // Each stop keeps the yard as that dig left it, so that the page can act the day out.
 pub data Stop { dig: Dig, after: Yard }
-pub data Outing { before: Yard, stops: List<Stop>, way_home: List<Spot> }
+
+// Only `let_out` makes one of these.
+pub type Outing {
+  pub readonly before: Yard,
+  pub readonly stops: List<Stop>,
+  pub readonly way_home: List<Spot>,
+}
+  // He sets out from his mat, makes each dig from where the last one left him, and walks back.
+  claim @before.dog == @before.home
+  claim are_digs(@before, @stops)
+  claim is_way_home(yard_after(@before, @stops, @stops.size), @way_home)
+  // He digs until he's done, unless there's nowhere left that he can reach.
+  claim every made in 0..@stops.size { not is_done(@stops[..made]) }
+  claim is_done(@stops) or is_shut_in(yard_after(@before, @stops, @stops.size))
+
+pub spec fn yard_after(before: Yard, stops: [Stop], digs: Int) -> Yard {
+  if 1 <= digs <= stops.size { stops[digs - 1].after } else { before }
+}
+
+spec fn are_digs(before: Yard, stops: [Stop]) -> Bool {
+  every i, stop in stops { is_dig(yard_after(before, stops, i), stop.dig, stop.after) }
+}
+
+spec fn is_way_home(yard: Yard, walk: [Spot]) -> Bool {
+  walking.is_walk(yard.garden, yard.dog, walk) and walk.last() == yard.home
+}
+
+spec fn is_done(stops: [Stop]) -> Bool {
+  stops.count(stop => stop.dig.outcome == :nothing) >= 4 or stops.last()?.dig.outcome == :reburied
+}
+
+spec fn is_shut_in(yard: Yard) -> Bool {
+  every choice: Choice { not yard.search().allows(choice) }
+}
+
+// The morning's yard is as his last dig left it, except that he's home, he has the next bone in
+// mind, and the trees are a night older.
+pub spec fn Outing.is_followed_by(self, morning: Yard) -> Bool {
+  evening = yard_after(@before, @stops, @stops.size)
+  morning.bones == evening.bones
+    and morning.home == @before.home
+    and morning.dog == morning.home
+    and morning.wanted == evening.wanted_tomorrow()
+    and every spot: Spot { morning.garden[spot] == evening.garden[spot].a_night_older() }
+}
+
+pub spec fn has_dig(stops: [Stop], spot: Spot, outcome: Outcome) -> Bool {
+  any stop in stops { stop.dig.choice.goal == spot and stop.dig.outcome == outcome }
+}
+
+// No hole appears that he isn't seen to dig, and none goes.
+pub spec fn explain_holes(stops: [Stop], before: Yard, after: Yard) -> Bool {
+  every spot: Spot {
+    (after.garden[spot] == :hole)
+      == (before.garden[spot] == :hole
+        or has_dig(stops, spot, :nothing)
+        or has_dig(stops, spot, :found))
+  }
+}
+
+// No bone leaves a spot unless he's seen to find it there, or turns up unless he's seen to bury it.
+pub spec fn explain_bones(stops: [Stop], before: Yard, after: Yard) -> Bool {
+  after.bones.size == before.bones.size and every i, bone in before.bones {
+    (from, to) = (bone.place, after.bones[i].place)
+    from == to or (is_seen(stops, from, :found) and is_seen(stops, to, :reburied))
+  }
+}
+
+pub spec fn is_seen(stops: [Stop], place: Place, outcome: Outcome) -> Bool {
+  if place is :buried(spot) { has_dig(stops, spot, outcome) } else { true }
+}
 
 // This is true if he stopped only because there was nowhere left to dig.
 pub fn Outing.ended_early(self) -> Bool {
+  claim result == not is_done(@stops)
+
   empty_holes(@stops) < patience and @stops.last()?.dig.outcome != :reburied
 }
 
@@ -21,7 +94,9 @@ pub fn let_out(edit yard: Yard) -> Outing {
   proved require yard.dog == yard.home
   claim never panics except ["deep recursion"]
   claim terminates
-  claim yard.home == (old yard).home and yard.dog == yard.home
+  claim result.before == old yard and result.is_followed_by(yard)
+  claim explain_holes(result.stops, old yard, yard)
+  claim explain_bones(result.stops, old yard, yard)
   claim yard.bones.size == (old yard).bones.size
   claim if result.stops.all(stop => stop.dig.outcome == :nothing) { yard.bones == (old yard).bones }
   claim every spot: Spot {
@@ -34,6 +109,12 @@ pub fn let_out(edit yard: Yard) -> Outing {
     decreases (patience - empty_holes(stops), Int(not yard.is_carrying()))
     invariant yard.garden[yard.dog].is_walkable()
     invariant yard.home == before.home and walking.leads_to(yard.garden, yard.dog, yard.home)
+    invariant are_digs(before, stops) and yard == yard_after(before, stops, stops.size)
+    invariant every made in 0..stops.size { not is_done(stops[..made]) }
+    invariant stops.last()?.dig.outcome != :reburied
+    invariant every spot: Spot { yard.garden[spot].is_tree() == before.garden[spot].is_tree() }
+    invariant explain_holes(stops, before, yard)
+    invariant explain_bones(stops, before, yard)
 
     spec last = yard
     dig = yard.dig() else break

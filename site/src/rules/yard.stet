@@ -44,6 +44,9 @@ fn are_apart(bones: [Bone]) -> Bool {
 pub fn Yard.new(plan: Plan) -> Yard {
   claim result.bones.size == plan.bones.size
   claim result.garden == plan.garden and result.home == plan.home and result.dog == plan.home
+  claim every i, spot in plan.bones {
+    result.bones[i] == Bone { place: :buried(spot), memory: memorize(plan.garden, spot) }
+  }
 
   bones = plan.bones.map(spot => Bone { place: :buried(spot), memory: memorize(plan.garden, spot) })
   if bones.is_empty()
@@ -95,7 +98,7 @@ pub fn Yard.dig(edit self) -> Dig? {
 
   claim if result is not none { (@garden[@dog] == :hole) == not (old self).is_carrying() }
   claim only_the_dog_moved_bones(old self, self)
-  claim @home == old @home
+  claim if result is some(dig) { is_dig(old self, dig, self) }
   claim every spot: Spot {
     @garden[spot] == (old @garden)[spot] or (spot == @dog and @garden[spot] == :hole)
   }
@@ -112,6 +115,33 @@ pub fn Yard.dig(edit self) -> Dig? {
   @wanted = found else return Dig { choice, outcome: :nothing }
   @bones[@wanted].place = :carried
   Dig { choice, outcome: :found }
+}
+
+// He digs at the best spot from where he stood, and `after` differs by just what that dig did.
+pub spec fn is_dig(before: Yard, dig: Dig, after: Yard) -> Bool {
+  goal = dig.choice.goal
+  before.search().is_best(dig.choice)
+    and after.dog == goal
+    and after.home == before.home
+    and bones_agree_with(dig.outcome, before, after)
+    and every spot: Spot {
+      after.garden[spot]
+        == if spot == goal and dig.outcome != :reburied { :hole } else { before.garden[spot] }
+    }
+}
+
+pub spec fn bones_agree_with(outcome: Outcome, before: Yard, after: Yard) -> Bool {
+  if after.bones.size != before.bones.size { return false }
+  (was, now) = (before.bones[after.wanted], after.bones[after.wanted])
+  here = Place.buried(after.dog)
+  before.is_carrying() == (outcome == :reburied)
+    and (outcome == :found or after.wanted == before.wanted)
+    and (every i, bone in before.bones { i == after.wanted or after.bones[i] == bone })
+    and match outcome {
+      :nothing => now == was and every bone in before.bones { bone.place != here }
+      :found => was.place == here and now == Bone { ..was, place: :carried }
+      :reburied => now == Bone { place: here, memory: memorize(before.garden, after.dog) }
+    }
 }
 
 // There are as many bones as before. Each is where it was, or he has picked it up from under his
@@ -139,8 +169,13 @@ pub fn Yard.go_home(edit self) -> List<Spot> {
 // His mind moves on to the next bone, unless he still has one in his mouth.
 pub fn Yard.think_of_next_bone(edit self) {
   claim identical(self, Yard { ..old self, wanted: @wanted })
+  claim @wanted == (old self).wanted_tomorrow()
 
   if not @is_carrying() { @wanted = (@wanted + 1) % @bones.size }
+}
+
+pub spec fn Yard.wanted_tomorrow(self) -> Int {
+  if @is_carrying() { @wanted } else if @wanted == @bones.size - 1 { 0 } else { @wanted + 1 }
 }
 
 pub fn Yard.grow_trees(edit self) {
