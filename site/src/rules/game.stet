@@ -1,6 +1,6 @@
 // One garden in play, with its job's limits on top of the yard's own rules.
 import json { Json }
-import ./garden { Piece, Species, grown_age }
+import ./garden { Garden, Piece, Species, Tile, grown_age }
 import ./grid { Spot }
 import ./outing { Outing }
 import ./plots { Plot, PlotName }
@@ -18,6 +18,27 @@ pub type Game {
   claim @yard.bones.size == @name.plot().plan.bones.size
   // Between outings he's on his mat, which never moves.
   claim @yard.home == @name.plot().plan.home and @yard.dog == @yard.home
+  // A job never runs over its days, or has more of any piece out than its barrow held.
+  claim if @name.plot().job is some(job) { @days_gone <= job.days }
+  claim if @name.plot().job is some(job) {
+    every piece in Piece.all {
+      added(piece, @name.plot().plan.garden, @yard.garden)
+        <= job.barrow.count(other => other == piece)
+    }
+  }
+  // All that the neighbor had stays where it was, and no piece stands on a flag.
+  claim @name.plot().job is none or only_lawn_changed(@name.plot().plan.garden, @yard.garden)
+  claim every flag in @name.plot().plan.flags { @yard.garden[flag] is not :piece(_) }
+  claim @pieces_used >= 0
+  claim every method { @name == old @name }
+
+spec fn added(piece: Piece, first: [Tile], now: [Tile]) -> Int {
+  now.count(tile => tile == :piece(piece)) - first.count(tile => tile == :piece(piece))
+}
+
+spec fn only_lawn_changed(first: Garden, now: Garden) -> Bool {
+  every spot, tile in first { tile == :lawn or now[spot] == tile }
+}
 
 pub Game is Json
 
@@ -54,16 +75,32 @@ pub fn Game.rosette(self) -> Rosette? {
 
 // These are the pieces that stand where the plan had lawn.
 pub fn Game.pieces_out(self) -> List<Piece> {
+  spec first = @plot().plan.garden
+  claim @plot().job is none or are_added(result, first, @yard.garden)
+
   var pieces = List<Piece>()
   for spot, tile in @yard.garden {
+    invariant @plot().job is none or are_added(pieces, first[..spot], @yard.garden[..spot])
+
     if tile is :piece(piece) and @plot().plan.garden[spot] == :lawn { pieces.push(piece) }
   }
 
   pieces
 }
 
+spec fn are_added(pieces: [Piece], first: [Tile], now: [Tile]) -> Bool {
+  every piece: Piece { pieces.count_of(piece) == added(piece, first, now) }
+}
+
 // It's none if there's no limit.
 pub fn Game.left_in_barrow(self, piece: Piece) -> Int? {
+  claim (result is none) == (@plot().job is none)
+  claim if @plot().job is some(job) and result is some(left) {
+    0 <= left
+      and left + added(piece, @plot().plan.garden, @yard.garden) == job.barrow.count_of(piece)
+  }
+
+  prove Piece.all[Int(piece)] == piece
   job = try @plot().job
   job.barrow.count(other => other == piece) - @pieces_out().count(other => other == piece)
 }

@@ -95,6 +95,11 @@ pub fn let_out(edit yard: Yard) -> Outing {
   claim never panics except ["deep recursion"]
   claim terminates
   claim result.before == old yard and result.is_followed_by(yard)
+  claim every spot: Spot {
+    was = (old yard).garden[spot]
+    yard.garden[spot] == was.a_night_older() or (was == :lawn and yard.garden[spot] == :hole)
+  }
+
   claim explain_holes(result.stops, old yard, yard)
   claim explain_bones(result.stops, old yard, yard)
   claim yard.bones.size == (old yard).bones.size
@@ -112,7 +117,11 @@ pub fn let_out(edit yard: Yard) -> Outing {
     invariant are_digs(before, stops) and yard == yard_after(before, stops, stops.size)
     invariant every made in 0..stops.size { not is_done(stops[..made]) }
     invariant stops.last()?.dig.outcome != :reburied
-    invariant every spot: Spot { yard.garden[spot].is_tree() == before.garden[spot].is_tree() }
+    invariant every spot: Spot {
+      was = before.garden[spot]
+      yard.garden[spot] == was or (was == :lawn and yard.garden[spot] == :hole)
+    }
+
     invariant explain_holes(stops, before, yard)
     invariant explain_bones(stops, before, yard)
 

@@ -5,6 +5,8 @@ import ./grid { Spot, spot_count }
 // `flags` mark where the garden's owner wants trees.
 pub data Plan { garden: Garden, home: Spot, bones: List<Spot>, flags: List<Spot> }
   where garden[home] == :mat
+    and garden.all(tile => tile.is_tree() == tile.is_grown_tree())
+    and flags.all(flag => garden[flag] == :lawn)
 
 // An x is a flag and a digit is a bone, and both are on the lawn.
 table tile_for(mark: Str) -> Tile? {

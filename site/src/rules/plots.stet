@@ -5,9 +5,11 @@ import ./plan { Plan }
 
 // `barrow` has every piece that may be out at once. Using no more than `par` earns a gold rosette.
 pub data Job { barrow: List<Piece>, par: Int, species: Species, days: Int = 1, hint: Text }
+  where days >= 1
 
 // Your own garden has no job, and so no limits.
 pub data Plot { title: Text, brief: Text, job: Job?, plan: Plan }
+  where (job is none) == plan.flags.is_empty() and not plan.garden.has(:hole)
 
 pub type PlotName =
   | behind_the_pot

@@ -35,6 +35,21 @@ test "a damaged game is all that's lost" {
   expect read_edited(from, to) == Progress { ..whole, games: whole.games[..1] }
 }
 
+test "a game that's outside its job's limits is refused" {
+  roses = `"garden":[{"piece":"rose"},{"piece":"rose"},`
+  (from, to) = each(
+    (`"days_gone":1,"pieces_used":0`, `"days_gone":2,"pieces_used":0`),
+    (`"pieces_used":0`, `"pieces_used":-1`),
+    (roses, `"garden":["lawn",{"piece":"rose"},`),
+    (roses + `"lawn",`.repeat(3), roses + `{"piece":"gnome"},`.repeat(3)),
+  )
+  expect read_edited(from, to)?.games.size == 1
+  expect read_edited(
+    roses + `"lawn",`.repeat(2),
+    roses + `{"piece":"gnome"},`.repeat(2),
+  )?.games.size == 2
+}
+
 test "a name that this version doesn't know costs nothing else" {
   expect read_edited(`"rosettes":[`, `"rosettes":[["maze","gold"],["parterre","tin"],`)
     == two_gardens()

@@ -192,6 +192,10 @@ pub fn Yard.work(edit self, tool: Tool, spot: Spot) {
   claim if fails { identical(self, old self) }
   claim if succeeds and @garden[spot].is_tree() { (old @garden)[spot] == :hole }
   claim if succeeds { @garden[spot] != :hole }
+  claim succeeds
+    == (tool.used_on((old @garden)[spot]) succeeds
+      and every bone in @bones { bone.place != :buried(spot) })
+  claim if succeeds { @garden[spot] == tool.used_on((old @garden)[spot]) }
   claim if tool is :sapling(_) and (old @garden)[spot] == :hole { @garden[spot].is_tree() }
 
   if @bone_under(spot) is not none { fail Refusal.bone_below }
