@@ -31,9 +31,27 @@ pub type Game {
   claim every flag in @name.plot().plan.flags { @yard.garden[flag] is not :piece(_) }
   claim @pieces_used >= 0
   claim every method { @name == old @name }
+  // Nothing but letting him out moves a bone, takes a day, or changes the count for a rosette.
+  claim every method except [let_out] {
+    @yard.bones == (old @yard).bones
+      and @yard.wanted == (old @yard).wanted
+      and @days_gone == old @days_gone
+      and @pieces_used == old @pieces_used
+  }
+  // A hole that has been won at a flag is never lost, and nor is the tree that's planted in it.
+  claim every method {
+    every flag in @plot().plan.flags {
+      (was, now) = ((old @yard).garden[flag], @yard.garden[flag])
+      if was is :hole | :tree(_, _) { now == was or now.is_tree() }
+    }
+  }
 
 spec fn added(piece: Piece, first: [Tile], now: [Tile]) -> Int {
   now.count(tile => tile == :piece(piece)) - first.count(tile => tile == :piece(piece))
+}
+
+pub spec fn pieces_added(first: [Tile], now: [Tile]) -> Int {
+  now.count(tile => tile is :piece(_)) - first.count(tile => tile is :piece(_))
 }
 
 spec fn only_lawn_changed(first: Garden, now: Garden) -> Bool {
@@ -47,7 +65,13 @@ pub type Rosette = silver | gold
 
 pub Rosette is Json
 
-pub fn Game.new(name: PlotName) -> Game { Game { name, yard: Yard(name.plot().plan) } }
+pub fn Game.new(name: PlotName) -> Game {
+  claim result.name == name and result.yard.garden == name.plot().plan.garden
+  claim every i, spot in name.plot().plan.bones { result.yard.bones[i].place == :buried(spot) }
+  claim result.days_gone == 0 and result.pieces_used == 0
+
+  Game { name, yard: Yard(name.plot().plan) }
+}
 
 pub fn Game.plot(self) -> read Plot { @name.plot() }
 
@@ -59,7 +83,20 @@ pub fn Game.flags_with_holes(self) -> Int {
   @plot().plan.flags.count(flag => @yard.garden[flag] == :hole)
 }
 
+pub spec fn Game.is_all_planted(self) -> Bool {
+  @plot().job is not none and every flag in @plot().plan.flags { @yard.garden[flag].is_tree() }
+}
+
+pub spec fn Game.is_all_dug(self) -> Bool {
+  @plot().job is not none
+    and every flag in @plot().plan.flags { @yard.garden[flag] is :hole | :tree(_, _) }
+}
+
 pub fn Game.standing(self) -> Standing {
+  claim (result == :finished) == @is_all_planted()
+  claim (result == :ready_to_plant) == (@is_all_dug() and not @is_all_planted())
+  claim (result == :out_of_days) == (not @is_all_dug() and @plot().job?.days == @days_gone)
+
   job = @plot().job else return :laying_out
   wanted = @plot().plan.flags.size
   if @flags_planted() == wanted { return :finished }
@@ -68,6 +105,10 @@ pub fn Game.standing(self) -> Standing {
 }
 
 pub fn Game.rosette(self) -> Rosette? {
+  claim (result is not none) == @is_all_planted()
+  claim (result == :gold)
+    == (@is_all_planted() and @plot().job is some(job) and @pieces_used <= job.par)
+
   job = try @plot().job
   if @standing() != :finished { return none }
   if @pieces_used <= job.par { :gold } else { :silver }
@@ -89,7 +130,8 @@ pub fn Game.pieces_out(self) -> List<Piece> {
 }
 
 spec fn are_added(pieces: [Piece], first: [Tile], now: [Tile]) -> Bool {
-  every piece: Piece { pieces.count_of(piece) == added(piece, first, now) }
+  pieces.size == pieces_added(first, now)
+    and every piece: Piece { pieces.count_of(piece) == added(piece, first, now) }
 }
 
 // It's none if there's no limit.
@@ -127,13 +169,44 @@ pub fn Game.work(edit self, tool: Tool, spot: Spot) {
     if @yard.garden[other].is_tree() { (old @yard).garden[other] is :hole | :tree(_, _) }
   }
 
+  // Until the job is over, a fair move is accepted, and does what was asked.
+  spec is_open = (old self).standing() is :laying_out | :ready_to_plant
+  spec was = (old @yard).garden[spot]
+  claim if not is_open { fails }
+  claim if is_open and tool is :sapling(species) and was == :hole {
+    succeeds and @yard.garden[spot] == :tree(species, if @is_all_planted() { grown_age } else { 0 })
+  }
+
+  claim if is_open and tool is :piece(piece) and (old self).has_room_for(piece, spot) {
+    succeeds and @yard.garden[spot] == :piece(piece)
+  }
+
+  claim if is_open
+      and was is :piece(piece)
+      and @plot().plan.garden[spot] == :lawn
+      and (tool == :rake or tool == :piece(piece)) {
+    succeeds and @yard.garden[spot] == :lawn
+  }
+
+  claim every other: Spot {
+    (from, to) = ((old @yard).garden[other], @yard.garden[other])
+    to == from
+      or (other == spot and to != :hole)
+      or (@is_all_planted() and from is :tree(species, _) and to == :tree(species, grown_age))
+  }
+
   if @refusal_by_job(tool, spot) is some(refusal) { fail refusal }
   @yard.work(tool, spot)
 
   // A finished job is shown as it will look once its trees have grown.
-  if @standing() == :finished {
-    for _ in 0..grown_age { @yard.grow_trees() }
-  }
+  if @standing() == :finished { @yard.grow_trees_fully() }
+}
+
+pub spec fn Game.has_room_for(self, piece: Piece, spot: Spot) -> Bool {
+  @yard.garden[spot] == :lawn
+    and not @plot().plan.flags.has(spot)
+    and (@left_in_barrow(piece) else 1) > 0
+    and every bone in @yard.bones { bone.place != :buried(spot) }
 }
 
 fn Game.refusal_by_job(self, tool: Tool, spot: Spot) -> Refusal? {
@@ -156,6 +229,10 @@ pub fn Game.let_out(edit self) -> Outing? {
   claim if result is none { identical(self, old self) }
   claim if result is some(day) {
     day.before == old @yard and day.is_followed_by(@yard) and @days_gone == old @days_gone + 1
+  }
+
+  claim if result is not none and @plot().job is not none {
+    @pieces_used == max(old @pieces_used, pieces_added(@plot().plan.garden, (old @yard).garden))
   }
 
   if @standing() != :laying_out { return none }

@@ -1,7 +1,7 @@
 // A garden with a dog and his bones in it. Only this file can change one.
 import json { Json }
 import ./choosing { Choice, Search }
-import ./garden { Garden }
+import ./garden { Age, Garden, Piece, Tile, grown_age }
 import ./grid { Spot }
 import ./memory { Memory, memorize }
 import ./plan { Plan }
@@ -185,6 +185,25 @@ pub fn Yard.grow_trees(edit self) {
   for edit tile in @garden { tile = tile.a_night_older() }
 }
 
+pub fn Yard.grow_trees_fully(edit self) {
+  claim identical(self, Yard { ..old self, garden: @garden })
+  claim every spot: Spot { @garden[spot] == older_by(grown_age, (old @garden)[spot]) }
+  claim every piece: Piece {
+    @garden.count(tile => tile == :piece(piece))
+      == (old @garden).count(tile => tile == :piece(piece))
+  }
+
+  for _nights in 0..grown_age {
+    invariant every spot: Spot { @garden[spot] == older_by(_nights, (old @garden)[spot]) }
+
+    @grow_trees()
+  }
+}
+
+pub spec fn older_by(nights: Age, tile: Tile) -> Tile {
+  if tile is :tree(species, age) { :tree(species, min(age + nights, grown_age)) } else { tile }
+}
+
 // The gardener uses a tool on one spot.
 pub fn Yard.work(edit self, tool: Tool, spot: Spot) {
   claim identical(self, Yard { ..old self, garden: @garden })
@@ -195,7 +214,10 @@ pub fn Yard.work(edit self, tool: Tool, spot: Spot) {
   claim succeeds
     == (tool.used_on((old @garden)[spot]) succeeds
       and every bone in @bones { bone.place != :buried(spot) })
-  claim if succeeds { @garden[spot] == tool.used_on((old @garden)[spot]) }
+  claim if succeeds {
+    @garden == (old @garden).with_item_at(spot, tool.used_on((old @garden)[spot]))
+  }
+
   claim if tool is :sapling(_) and (old @garden)[spot] == :hole { @garden[spot].is_tree() }
 
   if @bone_under(spot) is not none { fail Refusal.bone_below }
