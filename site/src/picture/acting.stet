@@ -1,7 +1,7 @@
 // The rules settle a whole outing at once. This turns it into beats for the dog to act out.
 import ../rules/grid { Spot, column_of }
-import ../rules/outing { Outing }
-import ../rules/yard { Outcome, Yard }
+import ../rules/outing { Outing, yard_after }
+import ../rules/yard { Dig, Outcome, Yard }
 import ./stage { Point, center_of }
 
 pub table Pose | seconds: F64 {
@@ -47,9 +47,47 @@ pub fn waiting_in(yard: Yard) -> Beat {
   }
 }
 
+pub spec fn Beat.shows(self, pose: Pose, walk: [Spot], outing: Outing, digs: Int) -> Bool {
+  @pose == pose
+    and @walk == walk
+    and @digs_done == digs
+    and @yard == yard_after(outing.before, outing.stops, digs)
+}
+
+// He runs the dig's own walk, sniffs and digs at its goal, and only then does the garden change.
+pub spec fn act_dig(beats: [Beat], outing: Outing, digs: Int, dig: Dig) -> Bool {
+  (first, there) = (4 * digs, [dig.choice.goal])
+  0 <= first <= beats.size - 4
+    and beats[first].shows(:running, dig.choice.walk, outing, digs)
+    and beats[first + 1].shows(:sniffing, there, outing, digs)
+    and beats[first + 2].shows(:digging, there, outing, digs)
+    and beats[first + 3].shows(reaction_to(dig.outcome), there, outing, digs + 1)
+}
+
+// The beats are every dig in order, his walk home and his sleep, and nothing else.
+pub spec fn act_outing(beats: [Beat], outing: Outing) -> Bool {
+  digs = outing.stops.size
+  beats.size == 4 * digs + 2
+    and beats[4 * digs].shows(:running, outing.way_home, outing, digs)
+    and beats[4 * digs + 1].shows(:asleep, [outing.before.home], outing, digs)
+    and every i, stop in outing.stops { act_dig(beats, outing, i, stop.dig) }
+}
+
 pub fn script(outing: Outing) -> List<Beat> {
+  claim act_outing(result, outing)
+
+  // He never jumps from one beat to the next.
+  claim result[0].walk[0] == outing.before.dog
+  claim every i in 1..result.size { result[i - 1].walk.last() == result[i].walk[0] }
+
   var beats = List<Beat>(), yard = outing.before
   for digs_done, stop in outing.stops {
+    invariant beats.size == 4 * digs_done and yard.home == outing.before.home
+    invariant yard == yard_after(outing.before, outing.stops, digs_done)
+    invariant every i in 0..digs_done { act_dig(beats, outing, i, outing.stops[i].dig) }
+    invariant every i in 1..beats.size { beats[i - 1].walk.last() == beats[i].walk[0] }
+    invariant if beats.last() is some(last) { last.walk.last() == yard.dog }
+
     choice = stop.dig.choice
     beats.push(Beat { pose: :running, walk: choice.walk, yard, digs_done })
     beats.push(Beat { pose: :sniffing, walk: [choice.goal], yard, digs_done })
@@ -62,13 +100,22 @@ pub fn script(outing: Outing) -> List<Beat> {
   beats.push(Beat { pose: :running, walk: outing.way_home, yard, digs_done: outing.stops.size })
   beats.push(Beat { pose: :asleep, walk: [yard.home], yard, digs_done: outing.stops.size })
 
-  var faces_left = waiting_in(outing.before).starts_facing_left
+  keep_facing(edit beats, waiting_in(outing.before).starts_facing_left)
+  beats
+}
+
+// He starts each beat facing the way that he ended the last.
+fn keep_facing(edit beats: List<Beat>, starts_facing_left: Bool) {
+  claim beats.size == old beats.size
+  claim every i, beat in beats {
+    identical(beat, Beat { ..(old beats)[i], starts_facing_left: beat.starts_facing_left })
+  }
+
+  var faces_left = starts_facing_left
   for edit beat in beats {
     beat.starts_facing_left = faces_left
     faces_left = beat.stance(beat.seconds()).faces_left
   }
-
-  beats
 }
 
 // A run takes its pose's time for each step.
