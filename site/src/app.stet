@@ -9,6 +9,22 @@ import ./job_card { Diary, JobCard }
 import ./memory_card { MemoryCard }
 import ./play
 import ./playback
+import ./rules/game { Game }
+import ./rules/yard { Yard }
+
+// Whichever handler starts an outing, it's one that the rules have played, and the game has moved
+// on to that outing's morning.
+claim before playback.start(outing) {
+  any Game.let_out(morning) returned some(day) { day == outing and play.move_on_to(morning) called }
+}
+
+// Nothing goes round a job's limits, or saves in any other way.
+claim never uses Game.let_out except [play.let_out]
+claim never uses Game.work except [play.use_tool, play.try_tool]
+claim never uses Yard.dig except [Game.let_out]
+claim never uses Yard.work except [Game.work]
+claim never uses Storage.set except [play.save]
+claim never uses Storage.set_if_unchanged except [play.save]
 
 var shows_gallery = false
 var shows_help = false

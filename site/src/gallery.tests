@@ -131,3 +131,32 @@ test "a save that has moved his home off the mat is refused, and he can still be
   play_a_day(tab)
   expect tab.is_visible("B6: found a bone")
 }
+
+test "two tabs that let him out at once play one day each, and the first stops acting its own" {
+  set_time_limit(120s)
+  first = open_page()
+  open_garden(first, "Your Own Garden")
+  second = open_page()
+  first.click("Let Mungo out")
+  expect first.is_visible("Skip to morning")
+  second.click("Let Mungo out")
+  expect first.is_visible("Let Mungo out") and first.count(css(".diary li")) == 0
+  second.click("Skip to morning")
+  for tab in [first, second] {
+    expect tab.texts(css(".facts li")) == ["Day 3", "1 tree", "3 bones"]
+  }
+}
+
+test "a job can be finished while storage is full, and is saved once there's room" {
+  tab = open_page()
+  tab.set_storage_full(true)
+  click_spot(tab, "E4")
+  play_a_day(tab)
+  click_spot(tab, "E3")
+  expect tab.is_visible("1 of 1 planted")
+  tab.set_storage_full(false)
+  tab.click("Next garden")
+  tab.reload()
+  tab.click("Gardens")
+  expect tab.texts(css(".choice"))[..2] == ["Behind the Pot gold", "Gnome from Gnome"]
+}

@@ -93,3 +93,17 @@ test "only the flags that he missed are named" {
   play_a_day(tab)
   expect tab.is_visible("Time's up, and there's no hole at E5.")
 }
+
+test "while he's out in your own garden, neither a tool nor a second outing changes it" {
+  tab = open_page()
+  open_garden(tab, "Your Own Garden")
+  tab.click("Let Mungo out")
+  click_spot(tab, "A7")
+  tab.press("m")
+  tab.press("s")
+  expect caption(tab).starts_with("A7: lawn.")
+  expect tab.texts(css(".facts li")) == ["Day 2", "1 tree", "3 bones"]
+  tab.press("m")
+  tab.click("Start over")
+  expect tab.is_visible("Let Mungo out") and tab.is_visible("Day 1")
+}

@@ -3,7 +3,7 @@ import storage
 import extra/undo
 import ./picture/acting
 import ./playback
-import ./rules/game { Game }
+import ./rules/game { Game, is_one_move }
 import ./rules/grid { Spot }
 import ./rules/plots { PlotName }
 import ./rules/progress { Progress }
@@ -37,6 +37,18 @@ pub live beat = playback.beat else acting.waiting_in(@game.yard)
 
 // This is the game as it would be if the tool put something down at the cursor.
 pub live preview: Game? = try_tool()
+
+// The page's tests check these after every event.
+tested claim @game.tools().has(@tool)
+tested claim @saved.has_failed or @progress.game_in(@game.name) == @game
+tested claim not playback.is_playing or is_morning_after_outing()
+
+fn is_morning_after_outing() -> Bool {
+  day = playback.latest else return false
+  evening = day.stops.last()?.after else day.before
+  @game.yard.bones == evening.bones
+    and @game.yard.garden == evening.garden.map(tile => tile.a_night_older())
+}
 
 fn likeliest_tool() -> Tool {
   is_planting_time = @game.flags_with_holes() > 0 and not playback.is_playing
@@ -96,8 +108,9 @@ pub fn use_tool() {
 pub fn let_out() {
   if playback.is_playing { return }
   var next = @game
-  playback.start(next.let_out() else return)
+  day = next.let_out() else return
   move_on_to(next)
+  playback.start(day)
   if @game.plot().job is not none { @picked_tool = none }
 }
 
@@ -127,6 +140,8 @@ fn follow_other_tab() {
 
 // Changes the game by one step that can be undone.
 fn move_on_to(take next: Game) {
+  proved require is_one_move(@game, next)
+
   @history.record(@game)
   @game = next
   @refusal = none

@@ -3,8 +3,7 @@ import ./picture/acting { Beat }
 import ./rules/outing { Outing }
 import ./rules/yard { Dig }
 
-var digs: List<Dig> = []
-var ended_early = false
+pub var latest: Outing? = none
 var beats: List<Beat> = []
 var beats_done: Size = 0
 
@@ -13,21 +12,23 @@ pub var seconds = 0.0
 
 pub live beat: Beat? = @beats.get(@beats_done)
 pub live is_playing = @beat is not none
-pub live was_stuck = @ended_early and not @is_playing
+pub live was_stuck = (@latest?.ended_early() else false) and not @is_playing
+live digs: List<Dig> = @latest?.stops.map(stop => stop.dig) else []
 pub live digs_seen: List<Dig> = @digs[..@beat?.digs_done else @digs.size]
 
 pub fn start(outing: Outing) {
+  claim @latest == outing and acting.act_outing(@beats, outing) and @beats_done == 0
+
+  script = acting.script(outing)
   clear()
-  @digs = outing.stops.map(stop => stop.dig)
-  @ended_early = outing.ended_early()
-  @beats = acting.script(outing)
+  @latest = outing
+  @beats = script
 }
 
 pub fn skip_to_end() { @beats_done = @beats.size }
 
 pub fn clear() {
-  @digs = []
-  @ended_early = false
+  @latest = none
   @beats = []
   @beats_done = 0
   @seconds = 0.0

@@ -66,9 +66,7 @@ pub type Rosette = silver | gold
 pub Rosette is Json
 
 pub fn Game.new(name: PlotName) -> Game {
-  claim result.name == name and result.yard.garden == name.plot().plan.garden
-  claim every i, spot in name.plot().plan.bones { result.yard.bones[i].place == :buried(spot) }
-  claim result.days_gone == 0 and result.pieces_used == 0
+  claim result.name == name and result.is_fresh()
 
   Game { name, yard: Yard(name.plot().plan) }
 }
@@ -239,4 +237,33 @@ pub fn Game.let_out(edit self) -> Outing? {
   @pieces_used = max(@pieces_used, @pieces_out().size)
   @days_gone += 1
   outing.let_out(edit @yard)
+}
+
+// A move starts the garden over, or uses a tool, or plays one day.
+pub spec fn is_one_move(before: Game, after: Game) -> Bool {
+  after.name == before.name
+    and (after.is_fresh() or is_gardening(before, after) or is_one_day(before, after))
+}
+
+pub spec fn Game.is_fresh(self) -> Bool {
+  plan = @plot().plan
+  @days_gone == 0
+    and @pieces_used == 0
+    and @yard.garden == plan.garden
+    and every i, spot in plan.bones { @yard.bones[i].place == :buried(spot) }
+}
+
+// No day goes by, no bone moves, no hole is made, and any new tree is in a hole.
+pub spec fn is_gardening(before: Game, after: Game) -> Bool {
+  after.days_gone == before.days_gone
+    and after.yard.bones == before.yard.bones
+    and every spot: Spot {
+      (was, now) = (before.yard.garden[spot], after.yard.garden[spot])
+      was == :hole or (now != :hole and (was.is_tree() or not now.is_tree()))
+    }
+}
+
+pub spec fn is_one_day(before: Game, after: Game) -> Bool {
+  after.days_gone == before.days_gone + 1
+    and any day: Outing { day.before == before.yard and day.is_followed_by(after.yard) }
 }
