@@ -10,7 +10,11 @@ pub data Search { garden: Garden, from: Spot, clues: Memory, taken: List<Spot> =
 
 pub fn Search.can_dig(self, spot: Spot) -> Bool { @garden[spot] == :lawn and not @taken.has(spot) }
 
-pub fn Search.matches(self, spot: Spot) -> Int { memory.matches(@clues, @garden, spot) }
+pub fn Search.matches(self, spot: Spot) -> Int {
+  claim result == @clues.count(clue => clue.is_true_of(@garden, spot))
+
+  memory.matches(@clues, @garden, spot)
+}
 
 // `walk` has both of its ends, so its last spot is `goal`.
 pub data Choice { goal: Spot, walk: List<Spot> }
@@ -18,7 +22,8 @@ pub data Choice { goal: Spot, walk: List<Spot> }
 pub spec fn Search.allows(self, choice: Choice) -> Bool {
   is_walk(@garden, @from, choice.walk)
     and choice.walk.last() == choice.goal
-    and @can_dig(choice.goal)
+    and @garden[choice.goal] == :lawn
+    and not @taken.has(choice.goal)
 }
 
 // Of two spots that match equally and are equally near, he takes the first in reading order.

@@ -10,3 +10,12 @@ test "the end of one row isn't next to the start of the next" {
 test "a spot is at its own column and row" (spot: Spot) {
   expect spot_at(column_of(spot), row_of(spot)) == spot
 }
+
+test "every two spots are as many steps apart as their names say" {
+  for a in 0..77 {
+    for b in 0..77 {
+      (from, to) = (name_of(a), name_of(b))
+      expect steps_between(a, b) == [0, 1].sum(i => Int(max(from[i], to[i]) - min(from[i], to[i])))
+    }
+  }
+}

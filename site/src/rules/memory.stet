@@ -66,10 +66,17 @@ pub fn Landmark.noun(self) -> Str {
 
 pub fn Clue.words(self) -> Text { "{@bearing.words} {@landmark.noun()}" }
 
+pub spec fn Clue.is_true_of(self, garden: Garden, spot: Spot) -> Bool {
+  any other: Spot {
+    landmark_on(garden[other]) == @landmark and bearing_of(spot, other) == @bearing
+  }
+}
+
 // Returns where a landmark stands that makes this clue true of `spot`.
 pub fn Clue.witness(self, garden: Garden, spot: Spot) -> Spot? {
-  claim (result is not none) == any other: Spot {
-    landmark_on(garden[other]) == @landmark and bearing_of(spot, other) == @bearing
+  claim (result is not none) == @is_true_of(garden, spot)
+  claim if result is some(found) {
+    landmark_on(garden[found]) == @landmark and bearing_of(spot, found) == @bearing
   }
 
   for other in 0..spot_count {
@@ -84,6 +91,8 @@ pub fn Clue.witness(self, garden: Garden, spot: Spot) -> Spot? {
 pub fn Clue.fits(self, garden: Garden, spot: Spot) -> Bool { @witness(garden, spot) is not none }
 
 pub fn matches(memory: [Clue], garden: Garden, spot: Spot) -> Int {
+  claim result == memory.count(clue => clue.is_true_of(garden, spot))
+
   memory.count(clue => clue.fits(garden, spot))
 }
 
@@ -98,7 +107,7 @@ pub table clues_noticed(grown_tree_count: Int) -> Int {
 pub fn memorize(garden: Garden, spot: Spot) -> Memory {
   spec trees = grown_trees(garden)
   spec room = if trees >= 5 { 4 } else if trees >= 2 { 3 } else { 2 }
-  claim every clue in result { clue.fits(garden, spot) }
+  claim every clue in result { clue.is_true_of(garden, spot) }
   claim result.size <= room and has_no_kind_twice(result)
   claim every other: Spot { accounts_for(result, room, garden, spot, other) }
 
