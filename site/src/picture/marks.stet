@@ -19,6 +19,18 @@ pub data Likeness { spot: Spot, fits: List<Bool>, is_reachable: Bool }
 
 // Lists the spots that he could dig at and that match any clue.
 pub fn likenesses(yard: Yard) -> List<Likeness> {
+  claim every likeness in result {
+    likeness.fits.size == yard.clues().size and every i, clue in yard.clues() {
+      likeness.fits[i] == clue.is_true_of(yard.garden, likeness.spot)
+    }
+  }
+
+  claim every spot: Spot {
+    (any likeness in result { likeness.spot == spot })
+      == (yard.search().can_dig(spot)
+        and any clue in yard.clues() { clue.is_true_of(yard.garden, spot) })
+  }
+
   (search, distances) = (yard.search(), Distances(yard.garden, yard.dog))
   var found = List<Likeness>()
   for spot in 0..grid.spot_count {

@@ -54,3 +54,15 @@ test "a piece over par on either day earns silver" {
   expect play(:new_tricks, "pot C5, pot B6 / pot G6, pot I6, pot K6").rosette() == :silver
   expect play(:new_tricks, "pot C5, pot B6, pot A1 / pot I6, pot K6").rosette() == :silver
 }
+
+test "gold allows no more pieces than its answer takes, and the tools on offer are enough" {
+  name = each(jobs)
+  job = name.plot().job else panic("it's a job")
+  game = play(name, gold_answer(name))
+  expect game.pieces_used == job.par and game.days_gone == job.days
+  for piece in Piece.all {
+    expect game.tools().has(:piece(piece)) == job.barrow.has(piece)
+  }
+
+  expect game.tools().filter(tool => tool is not :piece(_)) == [:sapling(job.species), :rake]
+}

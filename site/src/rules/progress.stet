@@ -36,6 +36,9 @@ pub fn Progress.read(text: Str) -> Progress? {
   progress
 }
 
+// No game that the page saves is refused when it's read back.
+pub proof fn games_read_back(game: Game) { claim json.try_decode<Game>(json.encode(game)) == game }
+
 fn read_part<T: Json + Owned>(part: RawJson) -> T? { json.try_decode<T>(part.text()) }
 
 pub fn Progress.game_in(self, name: PlotName) -> Game {
