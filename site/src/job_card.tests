@@ -1,4 +1,4 @@
-import test_tabs { becomes_true, css, wait }
+import test_tabs { BrowserTab, becomes_true, css, wait }
 import ./helpers { caption, click_spot, color_of, open_garden, open_page, play_a_day, use_tool }
 
 with test_tabs
@@ -56,7 +56,12 @@ test "a tree in your own garden grows up, and then his memories get longer" {
   expect caption(tab) == "C4: a young cherry tree."
   expect tab.is_visible("You have 1 grown tree. With 2, Mungo will notice 3 landmarks.")
   expect color_of(tab, "C4", across: -26.0, down: -18.0) != cherry_blossom
-  for _ in 0..3 { play_a_day(tab) }
+  for _ in 0..3 {
+    tab.click("Let Mungo out")
+    expect tab.is_visible("You have 1 grown tree. With 2, Mungo will notice 3 landmarks.")
+    tab.click("Skip to morning")
+  }
+
   wait(2s)
   expect color_of(tab, "C4", across: -26.0, down: -18.0) == cherry_blossom
   expect tab.is_visible("You have 2 grown trees. With 3, a robin will move in.")
@@ -106,4 +111,59 @@ test "while he's out in your own garden, neither a tool nor a second outing chan
   tab.press("m")
   tab.click("Start over")
   expect tab.is_visible("Let Mungo out") and tab.is_visible("Day 1")
+}
+
+// Returns how many ms pass before `text` shows.
+fn time_until(tab: BrowserTab, text: Str) -> Int {
+  for frames in 0..100 {
+    if tab.is_visible(text) { return frames * 100 }
+    wait(100ms)
+  }
+
+  panic("it never showed")
+}
+
+// A step takes 190 ms, and a sniff and a dig take 1,700. Each of the four beats between two lines
+// of the diary may run over by a frame.
+test "every beat is given its time, and his memory changes only as he's seen to dig" {
+  set_time_limit(120s)
+  tab = open_page()
+  click_spot(tab, "E4")
+  tab.click("Let Mungo out")
+  for (line, due, bone) in [
+    ("E3: nothing there", 4 * 190 + 1700, "at I5"),
+    ("I5: found a bone", 800 + 6 * 190 + 1700, "in his mouth"),
+    ("I3: buried it again", 900 + 2 * 190 + 1700, "at I3"),
+    ("He fell for it! Now plant a tree at each flag.", 1300 + 8 * 190 + 1800, "at I3"),
+  ] {
+    expect due <= time_until(tab, line) <= due + 400
+    expect tab.is_visible("He's thinking of the bone {bone}.")
+  }
+}
+
+test "the sapling is picked once he has dug at a flag, and undoing it leaves his diary" {
+  tab = open_page()
+  use_tool(tab, "Pot", "E4")
+  play_a_day(tab)
+  click_spot(tab, "E3")
+  expect tab.is_visible("1 of 1 planted")
+  tab.click("Undo")
+  expect tab.is_visible("0 of 1 planted") and tab.count(css(".diary li")) == 3
+}
+
+test "a piece over par on the first of two days earns silver, even if it's picked up again" {
+  set_time_limit(120s)
+  tab = open_page()
+  open_garden(tab, "New Tricks")
+  use_tool(tab, "Pot", "C5 B6 A1")
+  play_a_day(tab)
+  expect tab.texts(css(".facts li")) == ["Day 2 of 2", "0 of 3 planted", "Gold: 2 pieces"]
+  use_tool(tab, "Pot", "C5 B6 A1 I6 K6")
+  play_a_day(tab)
+  use_tool(tab, "Apple tree", "F6 H6 J6")
+  expect tab.is_visible("A silver rosette! You fooled him with 3 pieces.")
+  tab.click("Next garden")
+  expect tab.is_visible("The Old Orchard")
+  tab.click("Gardens")
+  expect tab.texts(css(".choice"))[7..9] == ["New Tricks silver", "The Old Orchard"]
 }
