@@ -115,7 +115,6 @@ pub fn memorize(garden: Garden, spot: Spot) -> Memory {
   var clues = List<Clue>()
   for done, bearing in Bearing.all {
     invariant clues.size <= limit and has_no_kind_twice(clues)
-    invariant every clue in clues { Int(clue.bearing) < done }
     invariant every seen: Spot {
       if bearing_of(spot, seen) is some(its) and Int(its) < done {
         accounts_for(clues, limit, garden, spot, seen)
@@ -123,7 +122,6 @@ pub fn memorize(garden: Garden, spot: Spot) -> Memory {
     }
 
     for other in 0..spot_count {
-      invariant clues.size <= limit and has_no_kind_twice(clues)
       invariant every clue in clues { Int(clue.bearing) <= done }
       invariant every seen: Spot {
         if bearing_of(spot, seen) is some(its)

@@ -61,6 +61,8 @@ pub fn Distances.new(garden: Garden, from: Spot) -> Distances {
   var ring: Size = 0
   loop {
     decreases spot_count - ring
+
+    // Each ring reaches a new spot, so the search ends.
     invariant ring + unreached(steps) <= spot_count
     invariant is_searched_to(ring, garden, from, steps)
 
