@@ -58,3 +58,11 @@ test "a tree is a landmark only once it's grown" {
   garden[at("K7")] = garden[at("K7")].a_night_older()
   expect remembered(garden, "J7") == ["just left of a tree"]
 }
+
+test "with a landmark on every side, he remembers the ones that he's behind and in front of" {
+  var garden = corner()
+  garden[at("E3")] = :piece(:lavender)
+  garden[at("D4")] = :piece(:pond)
+  garden[at("F4")] = :piece(:path)
+  expect remembered(garden, "E4") == ["just behind a pot", "just in front of lavender"]
+}

@@ -88,3 +88,12 @@ test "his memory stays as it was when a landmark is taken away" {
   yard.work(:rake, at("H4"))
   expect yard.clues().map(clue => clue.words()) == ["just behind a pot", "two steps from a rose"]
 }
+
+test "the rake fills a hole, and clears a tree without leaving one" {
+  var yard = yard_of(twin_corners)
+  _ = yard.dig()
+  if each(false, true) { yard.work(:sapling(:apple), at("D2")) }
+  yard.work(:rake, at("D2"))
+  expect yard.garden[at("D2")] == :lawn
+  expect yard.work(:rake, at("D2")) fails Refusal.is_clear
+}
