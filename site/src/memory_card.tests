@@ -1,5 +1,5 @@
-import test_tabs { css }
-import ./helpers { click_spot, color_of, hover_spot, open_page, play_a_day }
+import test_tabs { becomes_true, css }
+import ./helpers { click_spot, color_of, hover_spot, open_garden, open_page, play_a_day, use_tool }
 
 with test_tabs
 
@@ -41,4 +41,18 @@ test "holding a piece over a spot shows what it would match, without putting it 
   click_spot(tab, "E4")
   tab.hover(css("h1"))
   expect color_of(tab, "E3", across: -25.0, down: -20.0) == glow
+}
+
+test "the bone that the card lists next is tomorrow's, even if he chances on another today" {
+  set_time_limit(120s)
+  tab = open_page()
+  open_garden(tab, "Your Own Garden")
+  use_tool(tab, "Pot", "C5 H7")
+  use_tool(tab, "Rose bed", "H4")
+  expect tab.texts(css(".later"))[0].starts_with("Then the bone at J3")
+  tab.click("Let Mungo out")
+  expect becomes_true(5s, () => tab.is_visible("H6: found a bone"))
+  expect tab.texts(css(".later"))[0].starts_with("Then the bone at J3")
+  tab.click("Skip to morning")
+  expect tab.is_visible("He's thinking of the bone at J3.")
 }
