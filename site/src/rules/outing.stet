@@ -108,6 +108,9 @@ pub fn let_out(edit yard: Yard) -> Outing {
     if yard.garden[spot].is_tree() { (old yard).garden[spot].is_tree() }
   }
 
+  // Whatever he digs up, no bone loses its turn, unless he comes home with one in his mouth.
+  claim yard.is_carrying() or yard.wanted == ((old yard).wanted + 1) % yard.bones.size
+
   before = copy yard
   var stops = List<Stop>()
   while empty_holes(stops) < patience {
