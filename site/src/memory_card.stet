@@ -10,8 +10,12 @@ pub view MemoryCard() {
   <section class="card stack" aria-label="Mungo remembers">
     <h2>"Mungo remembers"</h2>
     <WantedBone bone={yard.bones[yard.wanted]}/>
-    for turn in 1..yard.bones.size {
-      bone = yard.bones[(yard.wanted + turn) % yard.bones.size]
+
+    // While he's out, the game is already at the next morning, and knows whose turn is next.
+    for turn in 0..yard.bones.size {
+      index = (play.game.yard.wanted + turn) % yard.bones.size
+      if index == yard.wanted { continue }
+      bone = yard.bones[index]
       <p class="muted later">
         "Then the bone {wording.whereabouts(bone)}: {wording.list_clues(bone)}."
       </p>

@@ -51,7 +51,7 @@ pub spec fn Outing.is_followed_by(self, morning: Yard) -> Bool {
   morning.bones == evening.bones
     and morning.home == @before.home
     and morning.dog == morning.home
-    and morning.wanted == evening.wanted_tomorrow()
+    and morning.wanted == evening.wanted_after(@before.wanted)
     and every spot: Spot { morning.garden[spot] == evening.garden[spot].a_night_older() }
 }
 
@@ -136,7 +136,7 @@ pub fn let_out(edit yard: Yard) -> Outing {
   }
 
   way_home = yard.go_home()
-  yard.think_of_next_bone()
+  yard.think_of_bone_after(before.wanted)
   yard.grow_trees()
   Outing { before, stops, way_home }
 }

@@ -166,16 +166,17 @@ pub fn Yard.go_home(edit self) -> List<Spot> {
   distances.walk_to(@home)
 }
 
-// His mind moves on to the next bone, unless he still has one in his mouth.
-pub fn Yard.think_of_next_bone(edit self) {
+// His mind moves on from the bone that he set out for, unless he still has one in his mouth.
+pub fn Yard.think_of_bone_after(edit self, sought: Size) {
+  proved require sought < @bones.size
   claim identical(self, Yard { ..old self, wanted: @wanted })
-  claim @wanted == (old self).wanted_tomorrow()
+  claim @wanted == (old self).wanted_after(sought)
 
-  if not @is_carrying() { @wanted = (@wanted + 1) % @bones.size }
+  if not @is_carrying() { @wanted = (sought + 1) % @bones.size }
 }
 
-pub spec fn Yard.wanted_tomorrow(self) -> Int {
-  if @is_carrying() { @wanted } else if @wanted == @bones.size - 1 { 0 } else { @wanted + 1 }
+pub spec fn Yard.wanted_after(self, sought: Size) -> Int {
+  if @is_carrying() { @wanted } else if sought == @bones.size - 1 { 0 } else { sought + 1 }
 }
 
 pub fn Yard.grow_trees(edit self) {

@@ -41,9 +41,9 @@ test "he takes another bone that he chances on, and doesn't bury it on top of th
 
 test "he thinks of his bones in turn" {
   var yard = yard_of(two_bones)
-  yard.think_of_next_bone()
+  yard.think_of_bone_after(yard.wanted)
   expect yard.wanted == 1
-  yard.think_of_next_bone()
+  yard.think_of_bone_after(yard.wanted)
   expect yard.wanted == 0
 }
 
@@ -56,7 +56,7 @@ test "with nowhere to hide a bone, he takes it home and keeps it in mind" {
   expect next_dig(edit yard) == "B2 found"
   expect next_dig(edit yard) == "nowhere"
   expect yard.go_home() == [at("B2"), at("A2")]
-  yard.think_of_next_bone()
+  yard.think_of_bone_after(yard.wanted)
   expect yard.is_carrying() and yard.wanted == 0
 }
 
