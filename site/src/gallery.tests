@@ -58,6 +58,17 @@ test "starting over can be undone" {
   expect tab.texts(css(".tool small")) == ["0 left"]
 }
 
+test "a stray press of Start over doesn't cost you your own garden" {
+  tab = open_page()
+  open_garden(tab, "Your Own Garden")
+  click_spot(tab, "A7")
+  tab.click("Start over")
+  tab.press("escape")
+  tab.reload()
+  hover_spot(tab, "A7")
+  expect caption(tab) == "A7: a rose."
+}
+
 test "two tabs share a garden, and one can't undo the other's work" {
   set_time_limit(120s)
   (first, second) = (open_page(), open_page())
