@@ -1,5 +1,6 @@
 // A game of laying out gardens for a terrier who finds his bones by landmarks.
 import icons { Icon }
+import widgets/dialog
 import widgets/shortcuts
 import ./barrow { Barrow }
 import ./board { Board }
@@ -16,6 +17,14 @@ import ./rules/yard { Yard }
 // on to that outing's morning.
 claim before playback.start(outing) {
   any Game.let_out(morning) returned some(day) { day == outing and play.move_on_to(morning) called }
+}
+
+// In your own garden, a move that isn't a tool's work or an outing needs your yes.
+claim before play.move_on_to(next) {
+  next.name != :own_garden
+    or Game.work returned _
+    or Game.let_out returned _
+    or dialog.confirm returned true
 }
 
 // Nothing goes round a job's limits, or saves in any other way.
