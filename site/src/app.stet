@@ -57,6 +57,7 @@ view Page() {
     <aside><JobCard/><MemoryCard/><Diary/></aside>
     if @shows_gallery { <Gallery on.close={@shows_gallery = false}/> }
     if @shows_help { <Help on.close={@shows_help = false}/> }
+    <dialog.ConfirmDialog/>
   </main>
 }
 

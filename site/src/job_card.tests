@@ -110,6 +110,7 @@ test "while he's out in your own garden, neither a tool nor a second outing chan
   expect tab.texts(css(".facts li")) == ["Day 2", "1 tree", "3 bones"]
   tab.press("m")
   tab.click("Start over")
+  tab.click("Clear my garden")
   expect tab.is_visible("Let Mungo out") and tab.is_visible("Day 1")
 }
 

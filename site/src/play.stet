@@ -1,5 +1,6 @@
 // The state of play, and everything that the player can do to it.
 import storage
+import widgets/dialog
 import extra/undo
 import ./picture/acting
 import ./playback
@@ -114,9 +115,22 @@ pub fn let_out() {
   if @game.plot().job is not none { @picked_tool = none }
 }
 
-pub fn start_over() {
+// A job takes minutes to do again, but your own garden may have taken weeks.
+pub action start_over() {
+  skip if running
+
+  if @game.name == :own_garden and not await agrees_to_clear() { return }
   move_on_to(Game(@game.name))
   forget_the_day()
+}
+
+fn agrees_to_clear() -> Bool {
+  await dialog.confirm(
+    "Start your garden over?",
+    detail: "All that you've planted and built will go. Undo can bring it back, but only until you reload or leave this garden.",
+    accept: "Clear my garden",
+    is_destructive: true,
+  )
 }
 
 pub fn step_back() {
