@@ -133,6 +133,17 @@ test "a garden whose save is refused starts afresh, and the others keep their ro
   expect tab.texts(css(".choice"))[..2] == ["Behind the Pot gold", "Gnome from Gnome"]
 }
 
+const damage_notice = "Some of your saved progress couldn't be read, so a garden may have started afresh, or a rosette may be missing."
+
+test "the player is told when a garden's save is refused" {
+  tab = open_page()
+  click_spot(tab, "E4")
+  reload_with_edited_save(tab, `"wanted":0`, `"wanted":4`)
+  expect tab.is_visible(damage_notice)
+  tab.click("Dismiss")
+  expect not tab.is_visible(damage_notice)
+}
+
 test "a save that has moved his home off the mat is refused, and he can still be let out" {
   tab = open_page()
   open_garden(tab, "Gnome from Gnome")
