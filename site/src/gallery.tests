@@ -144,6 +144,33 @@ test "the player is told when a garden's save is refused" {
   expect not tab.is_visible(damage_notice)
 }
 
+test "the notice shows just if a save is damaged, wherever the damage is and however it arrives" {
+  set_time_limit(120s)
+  tab = open_page()
+  open_garden(tab, "Two Bones")
+  open_garden(tab, "Your Own Garden")
+  saved = tab.stored(:local, "terrier") else panic("nothing was saved")
+  (text, is_damaged) = each(
+    (saved.replace(`"days_gone":0`, `"days_gone":1`), false),
+    (saved.replace(`"name":"own_garden"`, `"name":"maze"`), true),
+    (saved.replace(`"name":"two_bones"`, `"name":"maze"`), true),
+    (saved.replace(`"rosettes":[]`, `"rosettes":[["parterre","tin"]]`), true),
+    (saved.replace(`"rosettes":[]`, `"rosettes":7`), true),
+    (saved.first_bytes(100), true),
+  )
+  expect text != saved and not tab.is_visible(damage_notice)
+  tab.store(:local, "terrier", text)
+  expect tab.is_visible(damage_notice) == is_damaged
+  tab.reload()
+  expect tab.is_visible(damage_notice) == is_damaged
+
+  // It outlasts the move that saves over the damage, but isn't given again on the next visit.
+  click_spot(tab, "A2")
+  expect tab.is_visible(damage_notice) == is_damaged
+  tab.reload()
+  expect not tab.is_visible(damage_notice)
+}
+
 test "a save that has moved his home off the mat is refused, and he can still be let out" {
   tab = open_page()
   open_garden(tab, "Gnome from Gnome")
