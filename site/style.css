@@ -29,6 +29,9 @@ main > header {
 
 h1 { margin: 0 auto 0 0; font-size: 1.7rem; }
 
+.loss { grid-column: 1 / -1; display: flex; align-items: center; gap: 1rem; }
+.loss p { flex: 1; margin: 0; }
+
 #garden {
   display: block;
   width: 100%;

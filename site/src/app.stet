@@ -53,12 +53,23 @@ fn obey(shortcut: Shortcut) {
 view Page() {
   <main on.keydown={if @listener.press(event, help.commands) is some(shortcut) { obey(shortcut) }}>
     <Header/>
+    if play.has_lost_progress { <LossNotice/> }
     <div><Board/><Barrow/></div>
     <aside><JobCard/><MemoryCard/><Diary/></aside>
     if @shows_gallery { <Gallery on.close={@shows_gallery = false}/> }
     if @shows_help { <Help on.close={@shows_help = false}/> }
     <dialog.ConfirmDialog/>
   </main>
+}
+
+view LossNotice() {
+  <div class="alert warning loss" role="alert">
+    <p>
+      "Some of your saved progress couldn't be read, so a garden may have started afresh, or a "
+      "rosette may be missing."
+    </p>
+    <button class="small" on.click={play.dismiss_loss()}>"Dismiss"</button>
+  </div>
 }
 
 view Header() {

@@ -144,29 +144,33 @@ test "the player is told when a garden's save is refused" {
   expect not tab.is_visible(damage_notice)
 }
 
-test "the notice shows just if a save is damaged, wherever the damage is and however it arrives" {
+type Damage = nothing | part | whole
+
+test "the notice shows just if something is lost, wherever the damage is and however it arrives" {
   set_time_limit(120s)
   tab = open_page()
   open_garden(tab, "Two Bones")
   open_garden(tab, "Your Own Garden")
   saved = tab.stored(:local, "terrier") else panic("nothing was saved")
-  (text, is_damaged) = each(
-    (saved.replace(`"days_gone":0`, `"days_gone":1`), false),
-    (saved.replace(`"name":"own_garden"`, `"name":"maze"`), true),
-    (saved.replace(`"name":"two_bones"`, `"name":"maze"`), true),
-    (saved.replace(`"rosettes":[]`, `"rosettes":[["parterre","tin"]]`), true),
-    (saved.replace(`"rosettes":[]`, `"rosettes":7`), true),
-    (saved.first_bytes(100), true),
+  (text, damage) = each(
+    (saved.replace(`"days_gone":0`, `"days_gone":1`), Damage.nothing),
+    (saved.replace(`"name":"own_garden"`, `"name":"maze"`), Damage.part),
+    (saved.replace(`"name":"two_bones"`, `"name":"maze"`), Damage.part),
+    (saved.replace(`"rosettes":[]`, `"rosettes":[["parterre","tin"]]`), Damage.part),
+    (saved.replace(`"rosettes":[]`, `"rosettes":7`), Damage.whole),
+    (saved.first_bytes(100), Damage.whole),
   )
   expect text != saved and not tab.is_visible(damage_notice)
+
+  // A tab that's open keeps its own copy if it can read none of the text, and so loses nothing.
   tab.store(:local, "terrier", text)
-  expect tab.is_visible(damage_notice) == is_damaged
+  expect tab.is_visible(damage_notice) == (damage == :part)
   tab.reload()
-  expect tab.is_visible(damage_notice) == is_damaged
+  expect tab.is_visible(damage_notice) == (damage != :nothing)
 
   // It outlasts the move that saves over the damage, but isn't given again on the next visit.
   click_spot(tab, "A2")
-  expect tab.is_visible(damage_notice) == is_damaged
+  expect tab.is_visible(damage_notice) == (damage != :nothing)
   tab.reload()
   expect not tab.is_visible(damage_notice)
 }

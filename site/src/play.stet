@@ -10,8 +10,10 @@ import ./rules/plots { PlotName }
 import ./rules/progress { Progress }
 import ./rules/tools { Refusal, Tool }
 
+const save_key = "terrier"
+
 live saved = storage.slot(
-  "terrier",
+  save_key,
   Progress {},
   from_text: Progress.read,
   on.outside_change: follow_other_tab(),
@@ -19,6 +21,7 @@ live saved = storage.slot(
 
 pub live progress = @saved.value
 pub var game: Game = @progress.game_in(@progress.last_played)
+pub var has_lost_progress = is_save_damaged()
 
 // The pointer and the arrow keys share one cursor.
 pub var cursor: Spot? = none
@@ -147,7 +150,14 @@ pub fn open(name: PlotName) {
   save()
 }
 
+pub fn dismiss_loss() { @has_lost_progress = false }
+
+fn is_save_damaged() -> Bool {
+  Storage.get(:local, save_key) is some(text) and Progress.is_damaged(text)
+}
+
 fn follow_other_tab() {
+  if is_save_damaged() { @has_lost_progress = true }
   latest = @progress.game_in(@game.name)
   if latest != @game { take_up(latest) }
 }

@@ -36,6 +36,9 @@ pub fn Progress.read(text: Str) -> Progress? {
   progress
 }
 
+// This is true if reading the text loses some or all of it.
+pub fn Progress.is_damaged(text: Str) -> Bool { json.try_decode<Progress>(text) is none }
+
 // No game that the page saves is refused when it's read back.
 pub proof fn games_read_back(game: Game) { claim json.try_decode<Game>(json.encode(game)) == game }
 
