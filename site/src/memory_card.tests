@@ -56,3 +56,13 @@ test "the bone that the card lists next is tomorrow's, even if he chances on ano
   tab.click("Skip to morning")
   expect tab.is_visible("He's thinking of the bone at J3.")
 }
+
+test "a piece that was only held over a spot stops counting once Tab leaves the garden" {
+  tab = open_page()
+  tab.focus(css("#garden"))
+  for key in "right right right down down".words() { tab.press(key) }
+  expect color_of(tab, "E3", across: -25.0, down: -20.0) == glow
+  for _ in 0..4 { tab.press("tab") }
+  expect tab.is_focused("Let Mungo out")
+  expect color_of(tab, "E3", across: -25.0, down: -20.0) != glow
+}
