@@ -1,5 +1,7 @@
 import test_tabs { becomes_true, css }
-import ./helpers { click_spot, color_of, hover_spot, open_garden, open_page, play_a_day, use_tool }
+import ./helpers {
+  caption, click_spot, color_of, hover_spot, open_garden, open_page, play_a_day, use_tool,
+}
 
 with test_tabs
 
@@ -65,4 +67,19 @@ test "a piece that was only held over a spot stops counting once Tab leaves the 
   for _ in 0..4 { tab.press("tab") }
   expect tab.is_focused("Let Mungo out")
   expect color_of(tab, "E3", across: -25.0, down: -20.0) != glow
+}
+
+test "the keyboard's preview shows just while the garden has the focus, and keeps its place" {
+  set_time_limit(120s)
+  tab = open_page()
+  tab.focus(css("#garden"))
+  for key in "right right right down down".words() { tab.press(key) }
+  for key in "tab enter shift+tab shift+tab tab g escape ? escape".words() {
+    tab.press(key)
+    expect (color_of(tab, "E3", across: -25.0, down: -20.0) == glow)
+      == tab.is_focused(css("#garden"))
+  }
+
+  tab.press("enter")
+  expect caption(tab) == "E4: a pot."
 }
