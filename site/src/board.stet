@@ -96,6 +96,8 @@ pub view Board() {
       follow_pointer(event)
       play.use_tool()
     }
+    on.focus={play.show_preview(true)}
+    on.blur={play.show_preview(false)}
     on.keydown={press_key(event)}
   ></canvas>
   <p class="caption" class.danger={play.refusal is not none} role="status">{caption()}</p>

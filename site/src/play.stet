@@ -29,7 +29,7 @@ pub var refusal: Refusal? = none
 pub var shows_matches = true
 
 var picked_tool: Tool? = none
-var has_worked_here = false
+var shows_preview = true
 var history = undo.History<Game>.new()
 
 pub live can_undo = @history.can_undo()
@@ -65,7 +65,7 @@ fn likeliest_tool() -> Tool {
 
 fn try_tool() -> Game? {
   spot = try @cursor
-  if @has_worked_here or playback.is_playing { return none }
+  if not @shows_preview or playback.is_playing { return none }
   var trial = @game
   trial.work(@tool, spot) catch _ { return none }
   if trial.yard.garden[spot] == :lawn { none } else { trial }
@@ -84,11 +84,13 @@ pub fn pick_next() {
 
 pub fn show_matches(is_on: Bool) { @shows_matches = is_on }
 
+pub fn show_preview(is_on: Bool) { @shows_preview = is_on }
+
 pub fn point_at(spot: Spot?) {
   if spot == @cursor { return }
   @cursor = spot
   @refusal = none
-  @has_worked_here = false
+  @shows_preview = true
 }
 
 pub fn move_cursor(across: Int, down: Int) {
@@ -99,7 +101,7 @@ pub fn move_cursor(across: Int, down: Int) {
 pub fn use_tool() {
   spot = @cursor else return
   if playback.is_playing { return }
-  @has_worked_here = true
+  @shows_preview = false
   var next = @game
   next.work(@tool, spot) catch why {
     @refusal = why
