@@ -35,6 +35,8 @@ test "a job that was lost before a reload can be tried again" {
   tab = open_page()
   play_a_day(tab)
   tab.reload()
+  click_spot(tab, "E4")
+  expect caption(tab) == "There are no days left. Start over to try again."
   tab.click("Try again")
   expect tab.is_visible("He's thinking of the bone at I5.")
 }
