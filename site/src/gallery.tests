@@ -1,4 +1,4 @@
-import test_tabs { BrowserTab, css }
+import test_tabs { BrowserTab, css, role }
 import ./helpers { caption, click_spot, hover_spot, open_garden, open_page, play_a_day, use_tool }
 
 with test_tabs
@@ -39,6 +39,19 @@ test "a job that was lost before a reload can be tried again" {
   expect caption(tab) == "There are no days left. Start over to try again."
   tab.click("Try again")
   expect tab.is_visible("He's thinking of the bone at I5.")
+}
+
+test "going back a day is advised just when it's on offer, however a lost job is reached" {
+  set_time_limit(120s)
+  tab = open_page()
+  play_a_day(tab)
+  for button in each("", "Start over,Undo", "Gardens,Two Bones,Gardens,Behind the Pot").split(',') {
+    if button != "" { tab.click(button) }
+  }
+
+  click_spot(tab, "E4")
+  expect caption(tab).starts_with("There are no days left.")
+  expect caption(tab).contains("Go back a day") == tab.is_visible(role(:button, "Go back a day"))
 }
 
 test "leaving a garden ends its outing and puts down its tool" {
