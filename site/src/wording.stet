@@ -3,6 +3,7 @@ import ./rules/garden { Garden, Tile, grown_age, grown_trees }
 import ./rules/game { Game }
 import ./rules/grid { Spot }
 import ./rules/memory { clues_noticed }
+import ./rules/tools { Refusal }
 import ./rules/walking { Distances }
 import ./rules/wildlife { Visitor }
 import ./rules/yard { Bone, Dig, Outcome, Yard }
@@ -35,6 +36,14 @@ fn appeal(yard: Yard, spot: Spot) -> Text {
   steps =
     Distances(yard.garden, yard.dog).steps[spot] else return "{matches}, but Mungo can't reach it."
   "{matches}, and is {steps.with_noun("step", "steps")} from Mungo."
+}
+
+pub fn explain(refusal: Refusal, can_undo: Bool) -> Text {
+  match refusal {
+    :out_of_days if can_undo => "{refusal.words} Go back a day, or start over."
+    :out_of_days => "{refusal.words} Start over to try again."
+    else => refusal.words
+  }
 }
 
 table outcome_words(outcome: Outcome) -> Str {

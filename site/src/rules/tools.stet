@@ -15,7 +15,7 @@ pub table Refusal | words: Str {
   kept_for_tree   | "That spot is kept for a tree."
   none_left       | "You have no more of those. Pick up one that you've put down."
   job_finished    | "This garden is finished."
-  out_of_days     | "There are no days left. Go back a day, or start over."
+  out_of_days     | "There are no days left."
 }
 
 pub fn Tool.label(self) -> Str {
