@@ -1,7 +1,7 @@
 // The state of play, and everything that the player can do to it.
 import storage
-import widgets/dialog
 import extra/undo
+import widgets/dialog
 import ./picture/acting
 import ./playback
 import ./rules/game { Game, is_one_move }

@@ -186,6 +186,11 @@ pub fn Game.work(edit self, tool: Tool, spot: Spot) {
     succeeds and @yard.garden[spot] == :lawn
   }
 
+  // Only the rake clears a tree, and only the rake or a piece's own tool takes that piece away.
+  claim if tool != :rake and (was.is_tree() or (was is :piece(piece) and tool != :piece(piece))) {
+    fails
+  }
+
   claim every other: Spot {
     (from, to) = ((old @yard).garden[other], @yard.garden[other])
     to == from
