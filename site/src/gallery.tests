@@ -197,7 +197,7 @@ test "a save that has moved his home off the mat is refused, and he can still be
   reload_with_edited_save(tab, `"home":20`, `"home":0`)
   expect tab.texts(css(".tool small")) == ["2 left", "2 left"]
   play_a_day(tab)
-  expect tab.is_visible("B6: found a bone")
+  expect tab.is_visible("B6: found a bone (2 of 2 clues, 12 steps)")
 }
 
 test "two tabs that let him out at once play one day each, and the first stops acting its own" {

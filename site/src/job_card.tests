@@ -11,11 +11,17 @@ test "the first job, watched from start to finish" {
   click_spot(tab, "E4")
   tab.click("Let Mungo out")
   expect color_of(tab, "E3", down: 12.0) != deep_hole
-  expect becomes_true(5s, () => tab.texts(css(".diary li")) == ["E3: nothing there"])
+  expect becomes_true(
+    5s,
+    () => tab.texts(css(".diary li")) == ["E3: nothing there (2 of 2 clues, 4 steps)"],
+  )
   expect tab.count(css(".verdict")) == 0
   expect becomes_true(20s, () => tab.count(css(".verdict")) == 1)
-  expect tab.texts(css(".diary li"))
-    == ["E3: nothing there", "I5: found a bone", "I3: buried it again"]
+  expect tab.texts(css(".diary li")) == [
+    "E3: nothing there (2 of 2 clues, 4 steps)",
+    "I5: found a bone (2 of 2 clues, 6 steps)",
+    "I3: buried it again (1 of 2 clues, 2 steps)",
+  ]
   expect color_of(tab, "E3", down: 12.0) == deep_hole
 
   // The sapling has been picked for the player.
@@ -87,7 +93,8 @@ test "hedged in, he goes home early, and the page says why" {
   click_spot(tab, "G2")
   play_a_day(tab)
   expect not tab.is_visible(excuse)
-  expect tab.texts(css(".diary li")) == ["J3: found a bone", "I2: buried it again"]
+  expect tab.texts(css(".diary li"))
+    == ["J3: found a bone (2 of 2 clues, 5 steps)", "I2: buried it again (1 of 2 clues, 2 steps)"]
 }
 
 test "only the flags that he missed are named" {
@@ -132,9 +139,9 @@ test "every beat is given its time, and his memory changes only as he's seen to 
   click_spot(tab, "E4")
   tab.click("Let Mungo out")
   for (line, due, bone) in [
-    ("E3: nothing there", 4 * 190 + 1700, "at I5"),
-    ("I5: found a bone", 800 + 6 * 190 + 1700, "in his mouth"),
-    ("I3: buried it again", 900 + 2 * 190 + 1700, "at I3"),
+    ("E3: nothing there (2 of 2 clues, 4 steps)", 4 * 190 + 1700, "at I5"),
+    ("I5: found a bone (2 of 2 clues, 6 steps)", 800 + 6 * 190 + 1700, "in his mouth"),
+    ("I3: buried it again (1 of 2 clues, 2 steps)", 900 + 2 * 190 + 1700, "at I3"),
     ("He fell for it! Now plant a tree at each flag.", 1300 + 8 * 190 + 1800, "at I3"),
   ] {
     expect due <= time_until(tab, line) <= due + 400

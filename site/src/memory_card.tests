@@ -53,7 +53,7 @@ test "the bone that the card lists next is tomorrow's, even if he chances on ano
   use_tool(tab, "Rose bed", "H4")
   expect tab.texts(css(".later"))[0].starts_with("Then the bone at J3")
   tab.click("Let Mungo out")
-  expect becomes_true(5s, () => tab.is_visible("H6: found a bone"))
+  expect becomes_true(5s, () => tab.is_visible("H6: found a bone (2 of 2 clues, 6 steps)"))
   expect tab.texts(css(".later"))[0].starts_with("Then the bone at J3")
   tab.click("Skip to morning")
   expect tab.is_visible("He's thinking of the bone at J3.")

@@ -1,7 +1,6 @@
 // Plays the latest outing in real time. Its result is already in the game, so it's safe to skip.
 import ./picture/acting { Beat }
-import ./rules/outing { Outing }
-import ./rules/yard { Dig }
+import ./rules/outing { Entry, Outing }
 
 pub var latest: Outing? = none
 var beats: List<Beat> = []
@@ -13,8 +12,8 @@ pub var seconds = 0.0
 pub live beat: Beat? = @beats.get(@beats_done)
 pub live is_playing = @beat is not none
 pub live was_stuck = (@latest?.ended_early() else false) and not @is_playing
-live digs: List<Dig> = @latest?.stops.map(stop => stop.dig) else []
-pub live digs_seen: List<Dig> = @digs[..@beat?.digs_done else @digs.size]
+live diary: List<Entry> = @latest?.diary() else []
+pub live digs_seen: List<Entry> = @diary[..@beat?.digs_done else @diary.size]
 
 pub fn start(outing: Outing) {
   claim @latest == outing and acting.act_outing(@beats, outing) and @beats_done == 0

@@ -3,10 +3,11 @@ import ./rules/garden { Garden, Tile, grown_age, grown_trees }
 import ./rules/game { Game }
 import ./rules/grid { Spot }
 import ./rules/memory { clues_noticed }
+import ./rules/outing { Entry }
 import ./rules/tools { Refusal }
 import ./rules/walking { Distances }
 import ./rules/wildlife { Visitor }
-import ./rules/yard { Bone, Dig, Outcome, Yard }
+import ./rules/yard { Bone, Outcome, Yard }
 
 fn tile_words(tile: Tile) -> Text {
   match tile {
@@ -33,9 +34,9 @@ pub fn describe_spot(game: Game, spot: Spot) -> Text {
 // These are the two figures that decide where he digs.
 fn appeal(yard: Yard, spot: Spot) -> Text {
   matches = "Matches {yard.search().matches(spot)} of {yard.clues().size}"
-  steps =
+  walk =
     Distances(yard.garden, yard.dog).steps[spot] else return "{matches}, but Mungo can't reach it."
-  "{matches}, and is {steps.with_noun("step", "steps")} from Mungo."
+  "{matches}, and is {steps(walk)} from Mungo."
 }
 
 pub fn explain(refusal: Refusal, can_undo: Bool) -> Text {
@@ -52,9 +53,12 @@ table outcome_words(outcome: Outcome) -> Str {
   :reburied => "buried it again"
 }
 
-pub fn describe_dig(dig: Dig) -> Text {
-  "{grid.name_of(dig.choice.goal)}: {outcome_words(dig.outcome)}"
+pub fn describe_dig(dig: Entry) -> Text {
+  reasons = "{dig.matches} of {dig.clues.with_noun("clue", "clues")}, {steps(dig.steps)}"
+  "{grid.name_of(dig.spot)}: {outcome_words(dig.outcome)} ({reasons})"
 }
+
+fn steps(count: Int) -> Text { count.with_noun("step", "steps") }
 
 pub fn facts(game: Game, is_dog_out: Bool) -> List<Text> {
   is_new_day = game.standing() == :laying_out and not is_dog_out

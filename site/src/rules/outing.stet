@@ -81,6 +81,38 @@ pub spec fn is_seen(stops: [Stop], place: Place, outcome: Outcome) -> Bool {
   if place is :buried(spot) { has_dig(stops, spot, outcome) } else { true }
 }
 
+// A line of his diary. `matches` is how many of his `clues` the spot matched when he chose it.
+pub data Entry { spot: Spot, outcome: Outcome, matches: Int, clues: Int, steps: Int }
+
+pub fn Outing.diary(self) -> List<Entry> {
+  claim result.size == @stops.size
+  claim every i, stop in @stops { result[i].tells_of(stop.dig, yard_after(@before, @stops, i)) }
+
+  var entries = List<Entry>()
+  for i, stop in @stops {
+    // Reburying changes his clues, so they're taken from before the dig.
+    search = if i == 0 { @before.search() } else { @stops[i - 1].after.search() }
+    Dig { choice, outcome } = stop.dig
+    entries.push(Entry {
+      spot: choice.goal,
+      outcome,
+      matches: search.matches(choice.goal),
+      clues: search.clues.size,
+      steps: choice.walk.size - 1,
+    })
+  }
+
+  entries
+}
+
+pub spec fn Entry.tells_of(self, dig: Dig, before: Yard) -> Bool {
+  @spot == dig.choice.goal
+    and @outcome == dig.outcome
+    and @matches == before.clues().count(clue => clue.is_true_of(before.garden, @spot))
+    and @clues == before.clues().size
+    and @steps == dig.choice.walk.size - 1
+}
+
 // This is true if he stopped only because there was nowhere left to dig.
 pub fn Outing.ended_early(self) -> Bool {
   claim result == not is_done(@stops)

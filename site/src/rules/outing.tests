@@ -60,3 +60,18 @@ test "whatever the gardener does, each day ends with the dog at home" (
     expect yard.dog == at("A2") and yard.bones.size == 1
   }
 }
+
+test "the diary counts the clues that he had when he chose each spot, and the steps from the last" {
+  var yard = yard_of("""
+    K . . . . . . . . . .
+    @ . . . . . . . . 1 R
+    . . . P . . . . . P .
+    """)
+
+  // Once it's buried at D2, he remembers only the pot.
+  expect let_out(edit yard).diary() == [
+    Entry { spot: at("J2"), outcome: :found, matches: 2, clues: 2, steps: 9 },
+    Entry { spot: at("D2"), outcome: :reburied, matches: 1, clues: 2, steps: 6 },
+  ]
+  expect yard.clues().size == 1
+}
