@@ -60,6 +60,7 @@ aside p, aside ol, aside ul { margin: 0; }
   font-weight: 600;
 }
 
+.verdict p + p { margin-top: 0.3rem; font-weight: 400; }
 .verdict.good { background: light-dark(#e4f1cd, #34452a); }
 
 .actions { display: flex; flex-wrap: wrap; }

@@ -228,3 +228,24 @@ test "a job can be finished while storage is full, and is saved once there's roo
   tab.click("Gardens")
   expect tab.texts(css(".choice"))[..2] == ["Behind the Pot gold", "Gnome from Gnome"]
 }
+
+// The page wrote this before it had challenges, or said why he missed.
+const older_save: Str = embed "save_before_challenges.json"
+
+test "an older save opens as it was, and its lost job just names the flags" {
+  tab = open_page()
+  tab.store(:local, "terrier", older_save)
+  tab.reload()
+  expect not tab.is_visible(damage_notice)
+  expect tab.texts(css(".facts li")) == ["Day 5", "2 trees", "3 bones"]
+  expect tab.is_visible("He's thinking of the bone at I2.")
+  for (spot, words) in [("A7", "a gnome"), ("C4", "a young cherry tree"), ("H6", "a hole")] {
+    hover_spot(tab, spot)
+    expect caption(tab) == "{spot}: {words}."
+  }
+
+  open_garden(tab, "Gnome from Gnome")
+  expect tab.texts(css(".verdict p")) == ["Time's up, and there's no hole at G3 or E5."]
+  tab.click("Gardens")
+  expect tab.texts(css(".choice"))[..2] == ["Behind the Pot gold", "Gnome from Gnome"]
+}

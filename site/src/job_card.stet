@@ -37,7 +37,9 @@ view NextStep() {
     </button>
     :ready_to_plant => <p class="verdict good">"He fell for it! Now plant a tree at each flag."</p>
     :out_of_days => {
-      <p class="verdict">{wording.shortfall(play.game)}</p>
+      <div class="verdict">
+        for sentence in wording.shortfall(play.game) { <p>{sentence}</p> }
+      </div>
       if play.can_undo {
         <button class="primary" on.click={play.step_back()}>"Go back a day"</button>
       } else {

@@ -103,7 +103,8 @@ test "only the flags that he missed are named" {
   use_tool(tab, "Gnome", "H3")
   use_tool(tab, "Lavender", "F4")
   play_a_day(tab)
-  expect tab.is_visible("Time's up, and there's no hole at E5.")
+  expect tab.texts(css(".verdict p"))
+    == ["Time's up, and there's no hole at E5.", "E5 matched 1 of 2, and was 8 steps from the mat."]
 }
 
 test "while he's out in your own garden, neither a tool nor a second outing changes it" {
@@ -174,4 +175,20 @@ test "a piece over par on the first of two days earns silver, even if it's picke
   expect tab.is_visible("The Old Orchard")
   tab.click("Gardens")
   expect tab.texts(css(".choice"))[7..9] == ["New Tricks silver", "The Old Orchard"]
+}
+
+test "a lost job says how its flag looked as he set out, and still does after a reload" {
+  tab = open_page()
+  open_garden(tab, "The Long Way Round")
+  use_tool(tab, "Birdbath", "I5")
+  play_a_day(tab)
+  expect tab.texts(css(".diary li"))
+    == ["B4: found a bone (2 of 2 clues, 6 steps)", "J5: buried it again (2 of 2 clues, 11 steps)"]
+  verdict: List<Text> = [
+    "Time's up, and there's no hole at J5.",
+    "J5 matched 2 of 2, and was 7 steps from the mat.",
+  ]
+  expect tab.texts(css(".verdict p")) == verdict
+  tab.reload()
+  expect tab.texts(css(".verdict p")) == verdict
 }

@@ -5,9 +5,8 @@ import ./rules/grid { Spot }
 import ./rules/memory { clues_noticed }
 import ./rules/outing { Entry }
 import ./rules/tools { Refusal }
-import ./rules/walking { Distances }
 import ./rules/wildlife { Visitor }
-import ./rules/yard { Bone, Outcome, Yard }
+import ./rules/yard { Appeal, Bone, Outcome }
 
 fn tile_words(tile: Tile) -> Text {
   match tile {
@@ -27,15 +26,13 @@ pub fn describe_spot(game: Game, spot: Spot) -> Text {
   if game.yard.bone_under(spot) is not none { text.add(" over a bone") }
   if game.plot().plan.flags.has(spot) and not tile.is_tree() { text.add(" with a flag") }
   text.add(".")
-  if tile == :lawn { text.add(" {appeal(game.yard, spot)}") }
+  if tile == :lawn { text.add(" {describe_appeal(game.yard.appeal_of(spot))}") }
   text
 }
 
-// These are the two figures that decide where he digs.
-fn appeal(yard: Yard, spot: Spot) -> Text {
-  matches = "Matches {yard.search().matches(spot)} of {yard.clues().size}"
-  walk =
-    Distances(yard.garden, yard.dog).steps[spot] else return "{matches}, but Mungo can't reach it."
+fn describe_appeal(appeal: Appeal) -> Text {
+  matches = "Matches {appeal.matches} of {appeal.clues}"
+  walk = appeal.steps else return "{matches}, but Mungo can't reach it."
   "{matches}, and is {steps(walk)} from Mungo."
 }
 
@@ -78,9 +75,17 @@ pub fn facts(game: Game, is_dog_out: Bool) -> List<Text> {
 
 fn pieces(count: Int) -> Text { count.with_noun("piece", "pieces") }
 
-pub fn shortfall(game: Game) -> Text {
+// Names the flags that he missed, and then has a sentence on how each of them looked to him.
+pub fn shortfall(game: Game) -> List<Text> {
   missed = game.plot().plan.flags.filter(flag => game.yard.garden[flag] == :lawn)
-  "Time's up, and there's no hole at {missed.map(grid.name_of).join(" or ")}."
+  reasons = game.appeals.filter(appeal => missed.has(appeal.spot)).map(describe_miss)
+  ["Time's up, and there's no hole at {missed.map(grid.name_of).join(" or ")}."] + reasons
+}
+
+fn describe_miss(appeal: Appeal) -> Text {
+  matches = "{grid.name_of(appeal.spot)} matched {appeal.matches} of {appeal.clues}"
+  walk = appeal.steps else return "{matches}, but he couldn't reach it."
+  "{matches}, and was {steps(walk)} from the mat."
 }
 
 pub fn praise(game: Game) -> Text {

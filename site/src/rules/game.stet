@@ -5,7 +5,7 @@ import ./grid { Spot }
 import ./outing { Outing }
 import ./plots { Plot, PlotName }
 import ./tools { Refusal, Tool }
-import ./yard { Yard }
+import ./yard { Appeal, Yard }
 
 pub type Game {
   pub readonly name: PlotName,
@@ -13,6 +13,8 @@ pub type Game {
   pub readonly days_gone: Size = 0,
   // This is the most pieces that were out on any one day.
   pub readonly pieces_used: Int = 0,
+  // This is how each flag looked to him as he last set out. Older saves lack it.
+  pub readonly appeals: List<Appeal> = [],
 }
   // The number of bones never changes.
   claim @yard.bones.size == @name.plot().plan.bones.size
@@ -238,7 +240,12 @@ pub fn Game.let_out(edit self) -> Outing? {
     @pieces_used == max(old @pieces_used, pieces_added(@plot().plan.garden, (old @yard).garden))
   }
 
+  claim if result is not none {
+    @appeals == @plot().plan.flags.map(flag => (old @yard).appeal_of(flag))
+  }
+
   if @standing() != :laying_out { return none }
+  @appeals = @plot().plan.flags.map(flag => @yard.appeal_of(flag))
   @pieces_used = max(@pieces_used, @pieces_out().size)
   @days_gone += 1
   outing.let_out(edit @yard)

@@ -83,6 +83,20 @@ pub fn Yard.search(self) -> Search {
   Search { garden: @garden, from: @dog, clues: @clues(), taken }
 }
 
+// These are the two figures that decide where he digs. `steps` is none if he can't get there.
+pub data Appeal { spot: Spot, matches: Int, clues: Int, steps: Size? }
+
+pub Appeal is Json
+
+pub fn Yard.appeal_of(self, spot: Spot) -> Appeal {
+  claim result.spot == spot and result.clues == @clues().size
+  claim result.matches == @clues().count(clue => clue.is_true_of(@garden, spot))
+  claim result.steps == Distances(@garden, @dog).steps[spot]
+
+  steps = Distances(@garden, @dog).steps[spot]
+  Appeal { spot, matches: @search().matches(spot), clues: @clues().size, steps }
+}
+
 pub type Outcome = nothing | found | reburied
 pub data Dig { choice: Choice, outcome: Outcome }
 
