@@ -19,7 +19,7 @@ live scene = Scene {
   } else {
     []
   },
-  flags: play.game.plot().plan.flags,
+  flags: play.game.flags(),
   cursor: if playback.is_playing { none } else { play.cursor },
   preview: play.preview?.yard,
   is_finished: play.game.standing() == :finished,

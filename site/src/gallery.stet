@@ -49,6 +49,6 @@ fn draw_thumbnail(canvas: HTMLCanvasElement, game: Game) {
   pen = canvas.get_context("2d") else return
   scale = F64(canvas.width) / stage.width
   pen.scale(scale, scale)
-  still = Scene { yard: game.yard, flags: game.plot().plan.flags }
+  still = Scene { yard: game.yard, flags: game.flags() }
   still.draw_garden(pen, acting.waiting_in(game.yard).stance(0.0), Growth(game.yard.garden), 0.0)
 }

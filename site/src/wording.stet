@@ -24,7 +24,7 @@ pub fn describe_spot(game: Game, spot: Spot) -> Text {
   tile = game.yard.garden[spot]
   var text = "{grid.name_of(spot)}: {tile_words(tile)}"
   if game.yard.bone_under(spot) is not none { text.add(" over a bone") }
-  if game.plot().plan.flags.has(spot) and not tile.is_tree() { text.add(" with a flag") }
+  if game.flags().has(spot) and not tile.is_tree() { text.add(" with a flag") }
   text.add(".")
   if tile == :lawn { text.add(" {describe_appeal(game.yard.appeal_of(spot))}") }
   text
@@ -68,7 +68,7 @@ pub fn facts(game: Game, is_dog_out: Bool) -> List<Text> {
 
   [
     "Day {day} of {job.days}",
-    "{game.flags_planted()} of {game.plot().plan.flags.size} planted",
+    "{game.flags_planted()} of {game.flags().size} planted",
     "Gold: {pieces(job.par)}",
   ]
 }
@@ -77,7 +77,7 @@ fn pieces(count: Int) -> Text { count.with_noun("piece", "pieces") }
 
 // Names the flags that he missed, and then has a sentence on how each of them looked to him.
 pub fn shortfall(game: Game) -> List<Text> {
-  missed = game.plot().plan.flags.filter(flag => game.yard.garden[flag] == :lawn)
+  missed = game.flags().filter(flag => game.yard.garden[flag] == :lawn)
   reasons = game.appeals.filter(appeal => missed.has(appeal.spot)).map(describe_miss)
   ["Time's up, and there's no hole at {missed.map(grid.name_of).join(" or ")}."] + reasons
 }

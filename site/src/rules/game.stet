@@ -4,6 +4,7 @@ import ./garden { Garden, Piece, Species, Tile, grown_age }
 import ./grid { Spot }
 import ./outing { Outing }
 import ./plots { Plot, PlotName }
+import ./terms { Terms }
 import ./tools { Refusal, Tool }
 import ./yard { Appeal, Yard }
 
@@ -20,17 +21,7 @@ pub type Game {
   claim @yard.bones.size == @name.plot().plan.bones.size
   // Between outings he's on his mat, which never moves.
   claim @yard.home == @name.plot().plan.home and @yard.dog == @yard.home
-  // A job never runs over its days, or has more of any piece out than its barrow held.
-  claim if @name.plot().job is some(job) { @days_gone <= job.days }
-  claim if @name.plot().job is some(job) {
-    every piece in Piece.all {
-      added(piece, @name.plot().plan.garden, @yard.garden)
-        <= job.barrow.count(other => other == piece)
-    }
-  }
-  // All that the neighbor had stays where it was, and no piece stands on a flag.
-  claim @name.plot().job is none or only_lawn_changed(@name.plot().plan.garden, @yard.garden)
-  claim every flag in @name.plot().plan.flags { @yard.garden[flag] is not :piece(_) }
+  claim if @name.plot().terms() is some(terms) { keeps_to(terms, @yard.garden, @days_gone) }
   claim @pieces_used >= 0
   claim every method { @name == old @name }
   // Nothing but letting him out moves a bone, takes a day, or changes the count for a rosette.
@@ -42,11 +33,22 @@ pub type Game {
   }
   // A hole that has been won at a flag is never lost, and nor is the tree that's planted in it.
   claim every method {
-    every flag in @plot().plan.flags {
+    every flag in (old self).flags() {
       (was, now) = ((old @yard).garden[flag], @yard.garden[flag])
       if was is :hole | :tree(_, _) { now == was or now.is_tree() }
     }
   }
+
+// A job never runs over its days, or has more of any piece out than its barrow held. All that was
+// there stays where it was, and no piece stands on a flag.
+spec fn keeps_to(terms: Terms, garden: Garden, days_gone: Int) -> Bool {
+  days_gone <= terms.last_day
+    and (every piece in Piece.all {
+      added(piece, terms.garden, garden) <= terms.barrow.count(other => other == piece)
+    })
+    and only_lawn_changed(terms.garden, garden)
+    and every flag in terms.flags { garden[flag] is not :piece(_) }
+}
 
 spec fn added(piece: Piece, first: [Tile], now: [Tile]) -> Int {
   now.count(tile => tile == :piece(piece)) - first.count(tile => tile == :piece(piece))
@@ -75,33 +77,34 @@ pub fn Game.new(name: PlotName) -> Game {
 
 pub fn Game.plot(self) -> read Plot { @name.plot() }
 
-pub fn Game.flags_planted(self) -> Int {
-  @plot().plan.flags.count(flag => @yard.garden[flag].is_tree())
-}
+// It's none if there are no limits.
+pub fn Game.terms(self) -> Terms? { @name.plot().terms() }
 
-pub fn Game.flags_with_holes(self) -> Int {
-  @plot().plan.flags.count(flag => @yard.garden[flag] == :hole)
-}
+pub fn Game.flags(self) -> List<Spot> { @terms()?.flags else [] }
+
+pub fn Game.flags_planted(self) -> Int { @flags().count(flag => @yard.garden[flag].is_tree()) }
+
+pub fn Game.flags_with_holes(self) -> Int { @flags().count(flag => @yard.garden[flag] == :hole) }
 
 pub spec fn Game.is_all_planted(self) -> Bool {
-  @plot().job is not none and every flag in @plot().plan.flags { @yard.garden[flag].is_tree() }
+  @terms() is some(terms) and every flag in terms.flags { @yard.garden[flag].is_tree() }
 }
 
 pub spec fn Game.is_all_dug(self) -> Bool {
-  @plot().job is not none
-    and every flag in @plot().plan.flags { @yard.garden[flag] is :hole | :tree(_, _) }
+  @terms() is some(terms)
+    and every flag in terms.flags { @yard.garden[flag] is :hole | :tree(_, _) }
 }
 
 pub fn Game.standing(self) -> Standing {
   claim (result == :finished) == @is_all_planted()
   claim (result == :ready_to_plant) == (@is_all_dug() and not @is_all_planted())
-  claim (result == :out_of_days) == (not @is_all_dug() and @plot().job?.days == @days_gone)
+  claim (result == :out_of_days) == (not @is_all_dug() and @terms()?.last_day == @days_gone)
 
-  job = @plot().job else return :laying_out
-  wanted = @plot().plan.flags.size
+  terms = @terms() else return :laying_out
+  wanted = terms.flags.size
   if @flags_planted() == wanted { return :finished }
   if @flags_planted() + @flags_with_holes() == wanted { return :ready_to_plant }
-  if @days_gone < job.days { :laying_out } else { :out_of_days }
+  if @days_gone < terms.last_day { :laying_out } else { :out_of_days }
 }
 
 pub fn Game.rosette(self) -> Rosette? {
@@ -114,16 +117,16 @@ pub fn Game.rosette(self) -> Rosette? {
   if @pieces_used <= job.par { :gold } else { :silver }
 }
 
-// These are the pieces that stand where the plan had lawn.
+// These are the pieces that stand where there was lawn as the job began.
 pub fn Game.pieces_out(self) -> List<Piece> {
-  spec first = @plot().plan.garden
-  claim @plot().job is none or are_added(result, first, @yard.garden)
+  claim if @terms() is some(terms) { are_added(result, terms.garden, @yard.garden) }
 
+  first = @terms()?.garden else return []
   var pieces = List<Piece>()
   for spot, tile in @yard.garden {
-    invariant @plot().job is none or are_added(pieces, first[..spot], @yard.garden[..spot])
+    invariant are_added(pieces, first[..spot], @yard.garden[..spot])
 
-    if tile is :piece(piece) and @plot().plan.garden[spot] == :lawn { pieces.push(piece) }
+    if tile is :piece(piece) and first[spot] == :lawn { pieces.push(piece) }
   }
 
   pieces
@@ -136,26 +139,25 @@ spec fn are_added(pieces: [Piece], first: [Tile], now: [Tile]) -> Bool {
 
 // It's none if there's no limit.
 pub fn Game.left_in_barrow(self, piece: Piece) -> Int? {
-  claim (result is none) == (@plot().job is none)
-  claim if @plot().job is some(job) and result is some(left) {
-    0 <= left
-      and left + added(piece, @plot().plan.garden, @yard.garden) == job.barrow.count_of(piece)
+  claim (result is none) == (@terms() is none)
+  claim if @terms() is some(terms) and result is some(left) {
+    0 <= left and left + added(piece, terms.garden, @yard.garden) == terms.barrow.count_of(piece)
   }
 
   prove Piece.all[Int(piece)] == piece
-  job = try @plot().job
-  job.barrow.count(other => other == piece) - @pieces_out().count(other => other == piece)
+  terms = try @terms()
+  terms.barrow.count(other => other == piece) - @pieces_out().count(other => other == piece)
 }
 
 pub fn Game.tools(self) -> List<Tool> {
   var tools = List<Tool>()
-  job = @plot().job
+  terms = @terms()
   for piece in Piece.all {
-    if job?.barrow.has(piece) else true { tools.push(:piece(piece)) }
+    if terms?.barrow.has(piece) else true { tools.push(:piece(piece)) }
   }
 
   for species in Species.all {
-    if (job?.species else species) == species { tools.push(:sapling(species)) }
+    if (terms?.species else species) == species { tools.push(:sapling(species)) }
   }
 
   tools.push(:rake)
@@ -183,7 +185,7 @@ pub fn Game.work(edit self, tool: Tool, spot: Spot) {
 
   claim if is_open
       and was is :piece(piece)
-      and @plot().plan.garden[spot] == :lawn
+      and (old self).was_lawn(spot)
       and (tool == :rake or tool == :piece(piece)) {
     succeeds and @yard.garden[spot] == :lawn
   }
@@ -207,20 +209,24 @@ pub fn Game.work(edit self, tool: Tool, spot: Spot) {
   if @standing() == :finished { @yard.grow_trees_fully() }
 }
 
+pub spec fn Game.was_lawn(self, spot: Spot) -> Bool {
+  if @terms() is some(terms) { terms.garden[spot] == :lawn }
+}
+
 pub spec fn Game.has_room_for(self, piece: Piece, spot: Spot) -> Bool {
   @yard.garden[spot] == :lawn
-    and not @plot().plan.flags.has(spot)
+    and not @flags().has(spot)
     and (@left_in_barrow(piece) else 1) > 0
     and every bone in @yard.bones { bone.place != :buried(spot) }
 }
 
 fn Game.refusal_by_job(self, tool: Tool, spot: Spot) -> Refusal? {
-  if @plot().job is none { return none }
+  terms = try @terms()
   if @standing() == :finished { return :job_finished }
   if @standing() == :out_of_days { return :out_of_days }
   if tool is :sapling(_) { return none }
-  if @plot().plan.flags.has(spot) { return :kept_for_tree }
-  if @plot().plan.garden[spot] is :piece(_) | :tree(_, _) { return :not_yours }
+  if terms.flags.has(spot) { return :kept_for_tree }
+  if terms.garden[spot] is :piece(_) | :tree(_, _) { return :not_yours }
   if tool is :piece(piece) and @yard.garden[spot] == :lawn and @left_in_barrow(piece) == 0 {
     return :none_left
   }
@@ -236,16 +242,16 @@ pub fn Game.let_out(edit self) -> Outing? {
     day.before == old @yard and day.is_followed_by(@yard) and @days_gone == old @days_gone + 1
   }
 
-  claim if result is not none and @plot().job is not none {
-    @pieces_used == max(old @pieces_used, pieces_added(@plot().plan.garden, (old @yard).garden))
+  claim if result is not none and @terms() is some(terms) {
+    @pieces_used == max(old @pieces_used, pieces_added(terms.garden, (old @yard).garden))
   }
 
   claim if result is not none {
-    @appeals == @plot().plan.flags.map(flag => (old @yard).appeal_of(flag))
+    @appeals == @flags().map(flag => (old @yard).appeal_of(flag))
   }
 
   if @standing() != :laying_out { return none }
-  @appeals = @plot().plan.flags.map(flag => @yard.appeal_of(flag))
+  @appeals = @flags().map(flag => @yard.appeal_of(flag))
   @pieces_used = max(@pieces_used, @pieces_out().size)
   @days_gone += 1
   outing.let_out(edit @yard)

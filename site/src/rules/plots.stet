@@ -2,6 +2,7 @@
 import json { Json }
 import ./garden { Piece, Species }
 import ./plan { Plan }
+import ./terms { Terms }
 
 // `barrow` has every piece that may be out at once. Using no more than `par` earns a gold rosette.
 pub data Job { barrow: List<Piece>, par: Int, species: Species, days: Int = 1, hint: Text }
@@ -28,6 +29,11 @@ pub PlotName is Json
 const plots: List<Plot> = PlotName.all.map(describe)
 
 pub fn PlotName.plot(self) -> read Plot { plots[Int(self)] }
+
+pub fn Plot.terms(self) -> Terms? {
+  Job { barrow, par, species, days, .. } = try @job
+  Terms { garden: @plan.garden, flags: @plan.flags, barrow, par, species, last_day: days }
+}
 
 pub fn PlotName.next(self) -> PlotName { PlotName.all.get(Int(self) + 1) else :own_garden }
 
