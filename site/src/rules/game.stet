@@ -1,9 +1,11 @@
-// One garden in play, with its job's limits on top of the yard's own rules.
+// One garden in play, with the limits of its job or challenge on top of the yard's own rules.
 import json { Json }
+import ./challenge { Challenge, Tally }
 import ./garden { Garden, Piece, Species, Tile, grown_age }
 import ./grid { Spot }
 import ./outing { Outing }
 import ./plots { Plot, PlotName }
+import ./setter
 import ./terms { Terms }
 import ./tools { Refusal, Tool }
 import ./yard { Appeal, Yard }
@@ -16,21 +18,31 @@ pub type Game {
   pub readonly pieces_used: Int = 0,
   // This is how each flag looked to him as he last set out. Older saves lack it.
   pub readonly appeals: List<Appeal> = [],
+  pub readonly challenge: Challenge? = none,
+  pub readonly tally: Tally = Tally {},
+  // This is for the challenge that has just been won, until the next outing or challenge.
+  pub readonly prize: Rosette? = none,
 }
   // The number of bones never changes.
   claim @yard.bones.size == @name.plot().plan.bones.size
   // Between outings he's on his mat, which never moves.
   claim @yard.home == @name.plot().plan.home and @yard.dog == @yard.home
-  claim if @name.plot().terms() is some(terms) { keeps_to(terms, @yard.garden, @days_gone) }
+  claim if terms_of(@name, @challenge) is some(terms) { keeps_to(terms, @yard.garden, @days_gone) }
+  // A challenge is only in your own garden, its flags were set on lawn, and it ends once it's won.
+  claim if @challenge is some(open) {
+    @name.plot().job is none
+      and (every flag in open.puzzle.flags { open.garden[flag] == :lawn })
+      and any flag in open.puzzle.flags { not @yard.garden[flag].is_tree() }
+  }
   claim @pieces_used >= 0
   claim every method { @name == old @name }
-  // Nothing but letting him out moves a bone, takes a day, or changes the count for a rosette.
+  // Nothing but letting him out moves a bone or takes a day.
   claim every method except [let_out] {
     @yard.bones == (old @yard).bones
       and @yard.wanted == (old @yard).wanted
       and @days_gone == old @days_gone
-      and @pieces_used == old @pieces_used
   }
+  claim every method except [let_out, set_challenge] { @pieces_used == old @pieces_used }
   // A hole that has been won at a flag is never lost, and nor is the tree that's planted in it.
   claim every method {
     every flag in (old self).flags() {
@@ -38,6 +50,10 @@ pub type Game {
       if was is :hole | :tree(_, _) { now == was or now.is_tree() }
     }
   }
+
+fn terms_of(name: PlotName, challenge: Challenge?) -> Terms? {
+  if challenge is some(open) { open.terms() } else { name.plot().terms() }
+}
 
 // A job never runs over its days, or has more of any piece out than its barrow held. All that was
 // there stays where it was, and no piece stands on a flag.
@@ -59,7 +75,13 @@ pub spec fn pieces_added(first: [Tile], now: [Tile]) -> Int {
 }
 
 spec fn only_lawn_changed(first: Garden, now: Garden) -> Bool {
-  every spot, tile in first { tile == :lawn or now[spot] == tile }
+  every spot, tile in first { tile == :lawn or still_stands(tile, now[spot]) }
+}
+
+// It's the same thing, though a young tree may have grown.
+pub spec fn still_stands(was: Tile, now: Tile) -> Bool {
+  now == was
+    or (was is :tree(kind, age) and now is :tree(same, later) and same == kind and later > age)
 }
 
 pub Game is Json
@@ -78,7 +100,7 @@ pub fn Game.new(name: PlotName) -> Game {
 pub fn Game.plot(self) -> read Plot { @name.plot() }
 
 // It's none if there are no limits.
-pub fn Game.terms(self) -> Terms? { @name.plot().terms() }
+pub fn Game.terms(self) -> Terms? { terms_of(@name, @challenge) }
 
 pub fn Game.flags(self) -> List<Spot> { @terms()?.flags else [] }
 
@@ -114,10 +136,14 @@ pub fn Game.rosette(self) -> Rosette? {
 
   job = try @plot().job
   if @standing() != :finished { return none }
-  if @pieces_used <= job.par { :gold } else { :silver }
+  rosette_for(@pieces_used, job.par)
 }
 
-// These are the pieces that stand where there was lawn as the job began.
+fn rosette_for(pieces_used: Int, par: Int) -> Rosette {
+  if pieces_used <= par { :gold } else { :silver }
+}
+
+// These are the pieces that stand where there was lawn as the job or the challenge began.
 pub fn Game.pieces_out(self) -> List<Piece> {
   claim if @terms() is some(terms) { are_added(result, terms.garden, @yard.garden) }
 
@@ -205,8 +231,17 @@ pub fn Game.work(edit self, tool: Tool, spot: Spot) {
   if @refusal_by_job(tool, spot) is some(refusal) { fail refusal }
   @yard.work(tool, spot)
 
-  // A finished job is shown as it will look once its trees have grown.
-  if @standing() == :finished { @yard.grow_trees_fully() }
+  if @challenge is some(open) {
+    if not open.puzzle.flags.all(flag => @yard.garden[flag].is_tree()) { return }
+    prize = rosette_for(@pieces_used, open.terms().par)
+    @tally = Tally { wins: @tally.wins + 1, golds: @tally.golds + Int(prize == :gold) }
+    @prize = prize
+    @yard.clear_pieces_since(open.garden)
+    @challenge = none
+  } else if @standing() == :finished {
+    // A finished job is shown as it will look once its trees have grown.
+    @yard.grow_trees_fully()
+  }
 }
 
 pub spec fn Game.was_lawn(self, spot: Spot) -> Bool {
@@ -224,9 +259,13 @@ fn Game.refusal_by_job(self, tool: Tool, spot: Spot) -> Refusal? {
   terms = try @terms()
   if @standing() == :finished { return :job_finished }
   if @standing() == :out_of_days { return :out_of_days }
+  if terms.garden[spot] == :hole { return :old_hole }
   if tool is :sapling(_) { return none }
   if terms.flags.has(spot) { return :kept_for_tree }
-  if terms.garden[spot] is :piece(_) | :tree(_, _) { return :not_yours }
+  if terms.garden[spot] is :piece(_) | :tree(_, _) {
+    return if @challenge is none { :not_yours } else { :was_there }
+  }
+
   if tool is :piece(piece) and @yard.garden[spot] == :lawn and @left_in_barrow(piece) == 0 {
     return :none_left
   }
@@ -254,7 +293,27 @@ pub fn Game.let_out(edit self) -> Outing? {
   @appeals = @flags().map(flag => @yard.appeal_of(flag))
   @pieces_used = max(@pieces_used, @pieces_out().size)
   @days_gone += 1
+  @prize = none
   outing.let_out(edit @yard)
+}
+
+// Returns false if there's a job or a challenge already, or if no fair one is found.
+pub fn Game.set_challenge(edit self) -> Bool {
+  if @terms() is not none { return false }
+  puzzle = setter.devise(@yard, @tally.wins) else return false
+  spares = setter.spares(@yard, @tally.wins)
+  @challenge = Challenge { puzzle, spares, garden: @yard.garden, days_gone: @days_gone }
+  @pieces_used = 0
+  @appeals = []
+  @prize = none
+  true
+}
+
+// Returns false if no challenge is open.
+pub fn Game.give_up(edit self) -> Bool {
+  open = @challenge.take() else return false
+  @yard.clear_pieces_since(open.garden)
+  true
 }
 
 // A move starts the garden over, or uses a tool, or plays one day.

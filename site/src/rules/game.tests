@@ -1,4 +1,5 @@
 import ./helpers { at }
+import ./puzzle { Placing }
 
 const pot = Tool.piece(:pot)
 
@@ -47,4 +48,90 @@ test "your own garden has every tool, and no limits" {
   game.work(:rake, at("A1"))
   for _ in 0..40 { expect game.let_out() is not none }
   expect game.yard.bones.size == 3
+}
+
+fn challenged(take game: Game) -> Game {
+  expect game.set_challenge()
+  game
+}
+
+fn answer_of(game: Game) -> List<Placing> {
+  game.challenge?.puzzle.answer else panic("none is open")
+}
+
+fn lay_answer(edit game: Game) {
+  for placing in answer_of(game) { game.work(:piece(placing.piece), placing.spot) }
+}
+
+fn play_and_plant(edit game: Game, species: Species = :cherry) {
+  _ = game.let_out()
+  for flag in game.flags() { game.work(:sapling(species), flag) }
+}
+
+test "eight challenges in a row are won for gold by their answers, whatever is planted" {
+  species = each(Species.all)
+  var game = Game(:own_garden), flags = List<Int>()
+  for _ in 0..8 {
+    expect game.set_challenge()
+    flags.push(game.flags().size)
+    lay_answer(edit game)
+    play_and_plant(edit game, species: species)
+    expect game.challenge is none and game.prize == :gold and game.rosette() is none
+  }
+
+  expect game.tally == Tally { wins: 8, golds: 8 }
+  expect flags[..4] == [1, 1, 2, 2] and flags[4..].has(3)
+}
+
+test "a challenge's barrow has its answer and two more pieces, and any species is on offer" {
+  game = challenged(Game(:own_garden))
+  expect Piece.all.sum(piece => game.left_in_barrow(piece) else 99) == answer_of(game).size + 2
+  expect game.tools().count(tool => tool is :sapling(_)) == 3
+}
+
+test "a spare piece that's out on the day earns silver, even if it's picked up again" {
+  var game = challenged(Game(:own_garden))
+  lay_answer(edit game)
+  spare = Piece.all.first_where(piece => game.left_in_barrow(piece) != 0) else panic("two are left")
+  game.work(:piece(spare), at("A7"))
+  _ = game.let_out()
+  game.work(:rake, at("A7"))
+  game.work(:sapling(:apple), game.flags()[0])
+  expect game.prize == :silver and game.tally == Tally { wins: 1, golds: 0 }
+  _ = game.let_out()
+  expect game.prize is none
+}
+
+test "what was there stays put through a challenge, and a young tree goes on growing" {
+  var game = Game(:own_garden)
+  _ = game.let_out()
+  _ = game.let_out()
+  game.work(:sapling(:maple), at("J3"))
+  game.work(pot, at("A7"))
+  expect game.set_challenge()
+  expect game.work(each(pot, Tool.rake), at(each("A7", "J3"))) fails Refusal.was_there
+  expect game.work(each(pot, Tool.rake, Tool.sapling(:apple)), at("C4")) fails Refusal.old_hole
+  flag = game.flags()[0]
+  answer = answer_of(game)
+  lay_answer(edit game)
+  play_and_plant(edit game)
+  expect ["A7", "J3", "C4"].map(name => game.yard.garden[at(name)])
+    == [:piece(:pot), :tree(:maple, 1), :hole]
+  expect game.yard.garden[flag] == :tree(:cherry, 0) and game.prize == :gold
+  expect answer.all(placing => game.yard.garden[placing.spot] == :lawn)
+}
+
+test "a challenge has one day, and giving up keeps that day's holes and bones" {
+  var game = challenged(Game(:own_garden)), free = Game(:own_garden)
+  _ = game.let_out()
+  _ = free.let_out()
+  expect game.standing() == :out_of_days and game.let_out() is none
+  expect game.give_up()
+  expect game.yard == free.yard and game.days_gone == 1 and game.tally == Tally {}
+  expect game.flags().is_empty() and game.tools().size == 12
+}
+
+test "a job has no challenge to set or give up, and one challenge can't replace another" {
+  var job = Game(:behind_the_pot), own = challenged(Game(:own_garden))
+  expect not job.set_challenge() and not job.give_up() and not own.set_challenge()
 }

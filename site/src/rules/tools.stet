@@ -12,6 +12,8 @@ pub table Refusal | words: Str {
   is_his          | "That belongs to Mungo."
   bone_below      | "There's a bone under there, and only Mungo may move it."
   not_yours       | "That isn't yours to move."
+  was_there       | "That was there before the challenge, so it stays put."
+  old_hole        | "That hole is from before the challenge, so it can't be planted or raked."
   kept_for_tree   | "That spot is kept for a tree."
   none_left       | "You have no more of those. Pick up one that you've put down."
   job_finished    | "This garden is finished."

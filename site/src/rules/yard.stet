@@ -238,3 +238,17 @@ pub fn Yard.work(edit self, tool: Tool, spot: Spot) {
   if @bone_under(spot) is not none { fail Refusal.bone_below }
   @garden[spot] = tool.used_on(@garden[spot])
 }
+
+// Takes away each piece that stands where `first` had lawn.
+pub fn Yard.clear_pieces_since(edit self, first: Garden) {
+  claim identical(self, Yard { ..old self, garden: @garden })
+  claim every spot: Spot { @garden[spot] == cleared(first[spot], (old @garden)[spot]) }
+
+  for spot, edit tile in @garden {
+    if tile is :piece(_) and first[spot] == :lawn { tile = :lawn }
+  }
+}
+
+pub spec fn cleared(first: Tile, now: Tile) -> Tile {
+  if first == :lawn and now is :piece(_) { :lawn } else { now }
+}

@@ -1,0 +1,24 @@
+// A puzzle that has been set in your own garden, and the count of those that you've won.
+import json { Json }
+import ./garden { Garden, Piece }
+import ./puzzle { Puzzle }
+import ./terms { Terms }
+
+// `garden` and `days_gone` are as they were when it was set.
+pub data Challenge { puzzle: Puzzle, spares: [Piece; 2], garden: Garden, days_gone: Size }
+
+pub data Tally { wins: Size = 0, golds: Size = 0 } where golds <= wins
+
+pub Challenge is Json
+pub Tally is Json
+
+pub fn Challenge.terms(self) -> Terms {
+  Terms {
+    garden: @garden,
+    flags: @puzzle.flags,
+    barrow: @puzzle.answer.map(placing => placing.piece) + @spares,
+    par: @puzzle.answer.size,
+    species: none,
+    last_day: @days_gone + 1,
+  }
+}
