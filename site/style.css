@@ -50,8 +50,12 @@ aside p, aside ol, aside ul { margin: 0; }
 
 .facts { display: flex; flex-wrap: wrap; gap: 0.25rem; padding: 0; }
 .facts li { margin: 0; }
-.next-step { outline: none; }
+.next-step { --gap: 0.5rem; outline: none; }
 .next-step button { width: 100%; min-height: 2.7rem; font-size: 1.05rem; }
+
+.hints { display: flex; align-items: start; gap: 0.5rem; }
+.hints li { margin: 0; }
+.tally { display: flex; align-items: center; gap: 0.3rem; font-weight: 600; }
 
 .verdict {
   padding: 0.6rem 0.75rem;

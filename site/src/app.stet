@@ -19,19 +19,25 @@ claim before playback.start(outing) {
   any Game.let_out(morning) returned some(day) { day == outing and play.move_on_to(morning) called }
 }
 
-// In your own garden, a move that isn't a tool's work or an outing needs your yes.
+// In your own garden, a move that isn't a tool's work, an outing, or the start or end of a
+// challenge needs your yes.
 claim before play.move_on_to(next) {
   next.name != :own_garden
     or Game.work returned _
     or Game.let_out returned _
+    or Game.set_challenge returned true
+    or Game.give_up returned true
     or dialog.confirm returned true
 }
 
-// Nothing goes round a job's limits, or saves in any other way.
+// Nothing goes round a job's limits, or saves in any other way. Setting a challenge tries pieces
+// and outings on copies of the yard.
 claim never uses Game.let_out except [play.let_out]
 claim never uses Game.work except [play.use_tool, play.try_tool]
-claim never uses Yard.dig except [Game.let_out]
-claim never uses Yard.work except [Game.work]
+claim never uses Game.set_challenge except [play.set_challenge]
+claim never uses Game.give_up except [play.give_up]
+claim never uses Yard.dig except [Game.let_out, Game.set_challenge]
+claim never uses Yard.work except [Game.work, Game.set_challenge]
 claim never uses Storage.set except [play.save]
 claim never uses Storage.set_if_unchanged except [play.save]
 

@@ -239,6 +239,7 @@ test "an older save opens as it was, and its lost job just names the flags" {
   expect not tab.is_visible(damage_notice)
   expect tab.texts(css(".facts li")) == ["Day 5", "2 trees", "3 bones"]
   expect tab.is_visible("He's thinking of the bone at I2.")
+  expect tab.is_visible("Set me a challenge") and tab.is_visible("Challenges: 0 wins, 0 golds")
   for (spot, words) in [("A7", "a gnome"), ("C4", "a young cherry tree"), ("H6", "a hole")] {
     hover_spot(tab, spot)
     expect caption(tab) == "{spot}: {words}."

@@ -1,5 +1,6 @@
 // The card beside the garden that says what's wanted, how it's going, and what to do next.
 import icons { Icon }
+import ./challenges { ChallengeButton, Hints }
 import ./play
 import ./playback
 import ./wording
@@ -9,12 +10,16 @@ pub view JobCard() {
 
   <section class="card stack" aria-label="The job">
     <h2>{plot.title}</h2>
-    <p>{plot.brief}</p>
+    <p>{wording.brief(play.game)}</p>
     <ul class="facts">
       for fact in wording.facts(play.game, playback.is_playing) { <li class="badge">{fact}</li> }
     </ul>
     <div class="stack next-step" tabindex="-1" aria-live="polite"><NextStep/></div>
+    if play.game.challenge is some(open) {
+      <Hints key={open.puzzle.answer.map(wording.hint).join(" ")} answer={open.puzzle.answer}/>
+    }
     if plot.job is none {
+      <p class="tally"><Icon name={icons.award}/>"Challenges: {wording.tally(play.game.tally)}"</p>
       <p class="muted">{wording.outlook(play.beat.yard.garden)}</p>
     }
     if plot.job is some(job) and play.game.standing() != :finished {
@@ -31,6 +36,7 @@ view NextStep() {
     return
   }
 
+  if play.game.prize is not none { <p class="verdict good">{wording.praise(play.game)}</p> }
   match play.game.standing() {
     :laying_out => <button class="primary" on.click={play.let_out()}>
       <Icon name={icons.paw_print}/>"Let Mungo out"
@@ -42,7 +48,7 @@ view NextStep() {
       </div>
       if play.can_undo {
         <button class="primary" on.click={play.step_back()}>"Go back a day"</button>
-      } else {
+      } else if play.game.challenge is none {
         <button class="primary" on.click={play.start_over()}>"Try again"</button>
       }
     }
@@ -51,6 +57,8 @@ view NextStep() {
       <button class="primary" on.click={play.open(play.game.name.next())}>"Next garden"</button>
     }
   }
+
+  <ChallengeButton/>
 }
 
 pub view Diary() {

@@ -30,10 +30,12 @@ pub var shows_matches = true
 
 var picked_tool: Tool? = none
 var shows_preview = true
+var game_with_no_challenge: Game? = none
 var history = undo.History<Game>.new()
 
 pub live can_undo = @history.can_undo()
 pub live is_untouched = @game == Game(@game.name)
+pub live found_no_challenge = @game_with_no_challenge == @game
 pub live tool = @picked_tool else likeliest_tool()
 
 // This is what's on show, which lags behind the game while an outing is acted out.
@@ -56,8 +58,8 @@ fn is_morning_after_outing() -> Bool {
 
 fn likeliest_tool() -> Tool {
   is_planting_time = @game.flags_with_holes() > 0 and not playback.is_playing
-  if is_planting_time and @game.plot().job is some(job) {
-    :sapling(job.species)
+  if is_planting_time and @game.terms() is some(terms) {
+    :sapling(terms.species else :apple)
   } else {
     @game.tools()[0]
   }
@@ -117,7 +119,25 @@ pub fn let_out() {
   day = next.let_out() else return
   move_on_to(next)
   playback.start(day)
-  if @game.plot().job is not none { @picked_tool = none }
+  if @game.terms() is not none { @picked_tool = none }
+}
+
+pub fn set_challenge() {
+  if playback.is_playing { return }
+  var next = @game
+  if not next.set_challenge() {
+    @game_with_no_challenge = @game
+    return
+  }
+
+  move_on_to(next)
+  @picked_tool = none
+}
+
+pub fn give_up() {
+  if playback.is_playing { return }
+  var next = @game
+  if next.give_up() { move_on_to(next) }
 }
 
 // A job takes minutes to do again, but your own garden may have taken weeks.
@@ -132,7 +152,7 @@ pub action start_over() {
 fn agrees_to_clear() -> Bool {
   await dialog.confirm(
     "Start your garden over?",
-    detail: "All that you've planted and built will go. Undo can bring it back, but only until you reload or leave this garden.",
+    detail: "All that you've planted and built will go, with any challenge and your tally. Undo can bring it back, but only until you reload or leave this garden.",
     accept: "Clear my garden",
     is_destructive: true,
   )
@@ -142,6 +162,9 @@ pub fn step_back() {
   days_gone = @game.days_gone
   if not @history.undo(edit @game) { return }
   if @game.days_gone != days_gone { forget_the_day() }
+
+  // Stepping back into a challenge takes some tools off offer.
+  if not @game.tools().has(@tool) { @picked_tool = none }
   @refusal = none
   save()
 }

@@ -1,12 +1,14 @@
 // The sentences that the page says about a game.
+import ./rules/challenge { Tally }
 import ./rules/garden { Garden, Tile, grown_age, grown_trees }
 import ./rules/game { Game }
 import ./rules/grid { Spot }
 import ./rules/memory { clues_noticed }
 import ./rules/outing { Entry }
+import ./rules/puzzle { Placing }
 import ./rules/tools { Refusal }
 import ./rules/wildlife { Visitor }
-import ./rules/yard { Appeal, Bone, Outcome }
+import ./rules/yard { Appeal, Bone, Outcome, Yard }
 
 fn tile_words(tile: Tile) -> Text {
   match tile {
@@ -36,8 +38,11 @@ fn describe_appeal(appeal: Appeal) -> Text {
   "{matches}, and is {steps(walk)} from Mungo."
 }
 
-pub fn explain(refusal: Refusal, can_undo: Bool) -> Text {
+pub fn explain(refusal: Refusal, game: Game, can_undo: Bool) -> Text {
+  is_challenge = game.challenge is not none
   match refusal {
+    :out_of_days if is_challenge and can_undo => "{refusal.words} Go back a day, or give up."
+    :out_of_days if is_challenge => "{refusal.words} Give up to go on gardening."
     :out_of_days if can_undo => "{refusal.words} Go back a day, or start over."
     :out_of_days => "{refusal.words} Start over to try again."
     else => refusal.words
@@ -57,19 +62,25 @@ pub fn describe_dig(dig: Entry) -> Text {
 
 fn steps(count: Int) -> Text { count.with_noun("step", "steps") }
 
+pub fn brief(game: Game) -> Text {
+  if game.challenge is none { return game.plot().brief }
+  flags = game.flags().map(grid.name_of).join(" and ")
+  "A challenge! Get Mungo to dig at {flags} in one outing, and plant any tree there. All that was here before stays put."
+}
+
 pub fn facts(game: Game, is_dog_out: Bool) -> List<Text> {
   is_new_day = game.standing() == :laying_out and not is_dog_out
   day = if is_new_day { game.days_gone + 1 } else { game.days_gone }
   bones = game.yard.bones.size.with_noun("bone", "bones")
-  job = game.plot().job else {
+  terms = game.terms() else {
     trees = game.yard.garden.count(tile => tile.is_tree())
     return ["Day {day}", trees.with_noun("tree", "trees"), bones]
   }
 
   [
-    "Day {day} of {job.days}",
+    if game.challenge is none { "Day {day} of {terms.last_day}" } else { "Day {day}" },
     "{game.flags_planted()} of {game.flags().size} planted",
-    "Gold: {pieces(job.par)}",
+    "Gold: {pieces(terms.par)}",
   ]
 }
 
@@ -89,8 +100,31 @@ fn describe_miss(appeal: Appeal) -> Text {
 }
 
 pub fn praise(game: Game) -> Text {
-  rosette = game.rosette() else panic("only a finished job is praised")
+  rosette = game.rosette() else game.prize else panic("only a win is praised")
   "A {rosette.name} rosette! You fooled him with {pieces(game.pieces_used)}."
+}
+
+pub fn tally(count: Tally) -> Text {
+  "{count.wins.with_noun("win", "wins")}, {count.golds.with_noun("gold", "golds")}"
+}
+
+pub fn hint(placing: Placing) -> Text {
+  "Put {placing.piece.noun} at {grid.name_of(placing.spot)}."
+}
+
+// Says what to try when no challenge can be found.
+pub fn no_challenge(yard: Yard) -> Text {
+  advice = if yard.search().choose() is none {
+    "Mungo has no lawn in reach to dig. Try clearing a way from his mat."
+  } else if yard.is_carrying() {
+    "Mungo has a bone in his mouth. Try letting him out to bury it."
+  } else if yard.clues().is_empty() {
+    "Mungo remembers no landmarks for this bone. Try letting him out, so that he thinks of another."
+  } else {
+    "Try letting Mungo out for a day, or raking over some holes and clearing some room."
+  }
+
+  "There's no fair challenge here just now. {advice}"
 }
 
 pub fn whereabouts(bone: Bone) -> Text {

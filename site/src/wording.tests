@@ -1,4 +1,4 @@
-import ./rules/helpers { at }
+import ./rules/helpers { at, yard_of }
 
 fn outlook_with(trees: Int) -> Text {
   var garden: Garden = [Tile.lawn; grid.spot_count]
@@ -32,4 +32,12 @@ test "a job of two days is judged by its second morning" {
     "E6 matched 0 of 2, and was 5 steps from the mat.",
     "G6 matched 0 of 2, and was 7 steps from the mat.",
   ]
+}
+
+test "the advice for a garden with no challenge fits what's in the way" {
+  var carrying = yard_of("K @ . . . 1 P")
+  _ = carrying.dig()
+  expect no_challenge(carrying).contains("Try letting him out to bury it.")
+  expect no_challenge(yard_of("K @ . . . 1")).contains("remembers no landmarks")
+  expect no_challenge(yard_of("K @ 1 P")).contains("raking over some holes")
 }

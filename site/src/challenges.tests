@@ -1,0 +1,217 @@
+import test_tabs { BrowserTab, css }
+import ./helpers {
+  caption, click_spot, color_of, hover_spot, open_garden, open_page, play_a_day, use_tool,
+}
+import ./rules/garden { Piece }
+
+with test_tabs
+
+const flag_orange = "#ff7a33"
+const glow = "#f3e47e"
+const second_clue = "#2563b0"
+
+fn open_own_garden() -> BrowserTab {
+  tab = open_page()
+  open_garden(tab, "Your Own Garden")
+  tab
+}
+
+fn at_spot(tab: BrowserTab, name: Str) -> Text {
+  tab.hover(css("h1"))
+  hover_spot(tab, name)
+  caption(tab).cut('.').0
+}
+
+// These are the spots that the card asks for.
+fn flags(tab: BrowserTab) -> List<Text> {
+  brief = tab.texts(css("aside h2 + p"))[0]
+  names = brief.strip_prefix("A challenge! Get Mungo to dig at ") else return []
+  names.cut_text(" in one").0.split_text(" and ").list().map(name => "{name}")
+}
+
+fn all_hints(tab: BrowserTab) -> List<Text> {
+  while tab.is_enabled("A hint") {
+    seen = tab.count(css(".hints li"))
+    tab.click("A hint")
+    expect tab.count(css(".hints li")) == seen + 1
+  }
+
+  tab.texts(css(".hints li"))
+}
+
+fn follow_hints(tab: BrowserTab) {
+  for hint in all_hints(tab) {
+    piece = Piece.all.first_where(piece => hint.starts_with("Put {piece.noun} at "))
+    use_tool(tab, piece?.label else panic("the hint names a piece"), hint[hint.size - 3..][..2])
+  }
+}
+
+fn win_by_hints(tab: BrowserTab) {
+  follow_hints(tab)
+  play_a_day(tab)
+  use_tool(tab, "Cherry tree", flags(tab).join(" "))
+}
+
+fn tally(tab: BrowserTab) -> Text { tab.texts(css(".tally")).join("") }
+
+fn expect_bones(tab: BrowserTab, names: Str) {
+  for name in names.words() { expect at_spot(tab, name) == "{name}: lawn over a bone" }
+}
+
+test "a challenge is set, won by its hints, and reopened by Undo" {
+  set_time_limit(120s)
+  tab = open_own_garden()
+  tab.click("Set me a challenge")
+  expect flags(tab) == ["F6"] and color_of(tab, "F6", across: 7.0, down: -27.0) == flag_orange
+  expect tab.texts(css(".facts li")) == ["Day 1", "0 of 1 planted", "Gold: 2 pieces"]
+  expect tab.texts(css(".tool small")) == ["1 left", "1 left", "1 left", "1 left"]
+  expect_bones(tab, "C4 J3 H6")
+  expect all_hints(tab) == ["Put a pot at F7.", "Put a rose at E5."]
+  win_by_hints(tab)
+  expect tab.is_visible("A gold rosette! You fooled him with 2 pieces.")
+  expect tally(tab) == "Challenges: 1 win, 1 gold"
+  expect ["F6", "F7", "E5"].map(name => at_spot(tab, name))
+    == ["F6: a young cherry tree", "F7: lawn", "E5: lawn"]
+  expect tab.count(css(".tool")) == 12 and tab.count(css(".tool small")) == 0
+
+  // The pond isn't in the barrow, so Undo has to put that tool down.
+  use_tool(tab, "Pond", "")
+  tab.click("Undo")
+  expect ["F6", "F7", "E5"].map(name => at_spot(tab, name))
+    == ["F6: a hole with a flag", "F7: a pot", "E5: a rose"]
+  expect tally(tab) == "Challenges: 0 wins, 0 golds" and tab.is_visible("Give up")
+  expect tab.texts(css(".tool[aria-pressed=true]")) == ["Apple tree"]
+  for _ in 0..4 { tab.click("Undo") }
+  expect flags(tab).is_empty() and tab.is_disabled("Undo") and tab.is_disabled("Start over")
+}
+
+test "a spare piece makes the win silver" {
+  set_time_limit(120s)
+  tab = open_own_garden()
+  tab.click("Set me a challenge")
+  use_tool(tab, "Hedge", "A7")
+  win_by_hints(tab)
+  expect tab.is_visible("A silver rosette! You fooled him with 3 pieces.")
+  expect tally(tab) == "Challenges: 1 win, 0 golds" and at_spot(tab, "A7") == "A7: lawn"
+}
+
+test "eight challenges in a row are won for gold by their hints" {
+  set_time_limit(240s)
+  tab = open_own_garden()
+  var counts = List<Int>()
+  for _ in 0..8 {
+    tab.click("Set me a challenge")
+    counts.push(flags(tab).size)
+    win_by_hints(tab)
+  }
+
+  expect tally(tab) == "Challenges: 8 wins, 8 golds"
+  expect counts[..4] == [1, 1, 2, 2] and counts[4..].has(3)
+}
+
+test "a lost challenge says why, even after a reload, and can be given up" {
+  set_time_limit(120s)
+  tab = open_own_garden()
+  tab.click("Set me a challenge")
+  tab.click("Let Mungo out")
+  expect not tab.is_visible("Give up")
+  tab.click("Skip to morning")
+  expect tab.texts(css(".diary li"))
+    == ["C4: found a bone (2 of 2 clues, 5 steps)", "C2: buried it again (1 of 2 clues, 2 steps)"]
+  expect tab.texts(css(".next-step button")) == ["Go back a day", "Give up"]
+  click_spot(tab, "A7")
+  expect caption(tab) == "There are no days left. Go back a day, or give up."
+
+  tab.reload()
+  expect tab.texts(css(".verdict p"))
+    == ["Time's up, and there's no hole at F6.", "F6 matched 0 of 2, and was 4 steps from the mat."]
+  expect tab.texts(css(".next-step button")) == ["Give up"]
+  click_spot(tab, "A7")
+  expect caption(tab) == "There are no days left. Give up to go on gardening."
+
+  tab.click("Give up")
+  expect tab.texts(css(".facts li")) == ["Day 2", "1 tree", "3 bones"]
+  expect tally(tab) == "Challenges: 0 wins, 0 golds"
+  expect at_spot(tab, "F6") == "F6: lawn" and at_spot(tab, "C4") == "C4: a hole"
+  expect_bones(tab, "C2 J3 H6")
+  tab.click("Undo")
+  expect tab.is_visible("F6 matched 0 of 2, and was 4 steps from the mat.")
+}
+
+test "what was there stays put, and the challenge outlasts a visit to a job and a reload" {
+  set_time_limit(120s)
+  tab = open_own_garden()
+  play_a_day(tab)
+  use_tool(tab, "Gnome", "A7")
+  tab.click("Set me a challenge")
+  use_tool(tab, "Rake", "A7")
+  expect caption(tab) == "That was there before the challenge, so it stays put."
+  for tool in ["Rake", "Apple tree"] {
+    use_tool(tab, tool, "C4")
+    expect caption(tab)
+      == "That hole is from before the challenge, so it can't be planted or raked."
+  }
+
+  use_tool(tab, "Gnome", "B7")
+  first = (flags(tab), all_hints(tab))
+  barrow = tab.texts(css(".tool"))
+  open_garden(tab, "Two Bones")
+  open_garden(tab, "Your Own Garden")
+  tab.reload()
+  expect (flags(tab), all_hints(tab)) == first and tab.texts(css(".tool")) == barrow
+  expect at_spot(tab, "B7") == "B7: a gnome"
+
+  tab.click("Give up")
+  expect at_spot(tab, "B7") == "B7: lawn" and at_spot(tab, "A7") == "A7: a gnome"
+  use_tool(tab, "Apple tree", "C4")
+  expect caption(tab) == "C4: a young apple tree."
+  tab.click("Undo")
+  tab.click("Set me a challenge")
+  expect (flags(tab), all_hints(tab)) == first
+}
+
+test "hedged in, he gets no challenge, and the page says what to try and changes nothing" {
+  advice = "There's no fair challenge here just now. Mungo has no lawn in reach to dig. Try clearing a way from his mat."
+  tab = open_own_garden()
+  expect color_of(tab, "C4", across: -25.0, down: -22.0) == glow
+  expect color_of(tab, "D3", across: 6.0, down: 22.0) == second_clue
+  use_tool(tab, "Rake", "F3")
+  use_tool(tab, "Hedge", "E2 G2 F3")
+  tab.click("Set me a challenge")
+  expect tab.is_visible(advice) and flags(tab).is_empty()
+  expect color_of(tab, "C4", across: -25.0, down: -22.0) != glow
+  dimmed = color_of(tab, "D3", across: 6.0, down: 22.0)
+  tab.click("Mark the spots that match")
+  expect dimmed != second_clue and dimmed != color_of(tab, "D3", across: 6.0, down: 22.0)
+  tab.click("Undo")
+  expect at_spot(tab, "F3") == "F3: lawn" and not tab.is_visible(advice)
+}
+
+test "another tab follows the challenge and the tally, and Start over clears both" {
+  set_time_limit(120s)
+  first = open_own_garden()
+  second = open_page()
+  first.click("Set me a challenge")
+  expect flags(second) == ["F6"]
+  win_by_hints(second)
+  expect tally(first) == "Challenges: 1 win, 1 gold" and flags(first).is_empty()
+  first.click("Set me a challenge")
+  second.reload()
+  expect tally(second) == "Challenges: 1 win, 1 gold" and flags(second) == flags(first)
+
+  second.click("Start over")
+  expect flags(first).size == 1
+  second.click("Clear my garden")
+  for tab in [first, second] {
+    expect tally(tab) == "Challenges: 0 wins, 0 golds" and flags(tab).is_empty()
+  }
+}
+
+test "a challenge is offered only in your own garden, and not while he's out" {
+  tab = open_own_garden()
+  expect tab.is_visible("Set me a challenge")
+  tab.click("Let Mungo out")
+  expect not tab.is_visible("Set me a challenge")
+  open_garden(tab, "Two Bones")
+  expect tab.texts(css(".next-step button")) == ["Let Mungo out"] and tally(tab) == ""
+}
