@@ -215,3 +215,22 @@ test "a challenge is offered only in your own garden, and not while he's out" {
   open_garden(tab, "Two Bones")
   expect tab.texts(css(".next-step button")) == ["Let Mungo out"] and tally(tab) == ""
 }
+
+test "the tally shows among the gardens, until the win is undone" {
+  set_time_limit(120s)
+  tab = open_own_garden()
+  tab.click("Set me a challenge")
+  win_by_hints(tab)
+  tab.click("Gardens")
+  expect tab.texts(css(".choice"))[8..] == ["The Old Orchard", "Your Own Garden 1 win, 1 gold"]
+  tab.click("Close")
+  tab.click("Undo")
+  tab.click("Gardens")
+  expect tab.texts(css(".choice"))[9] == "Your Own Garden"
+}
+
+test "Help explains challenges" {
+  tab = open_page()
+  tab.click("Help")
+  expect tab.is_visible("Your own garden sets challenges.")
+}

@@ -9,6 +9,7 @@ import ./picture/stage
 import ./play
 import ./rules/game { Game }
 import ./rules/plots { PlotName }
+import ./wording
 
 pub view Gallery(on.close) {
   <dialog.Dialog class="gallery" aria-label="Choose a garden" on.close={on.close()}>
@@ -31,6 +32,8 @@ pub view Gallery(on.close) {
 }
 
 view PlotButton(name: PlotName, on.choose) {
+  live tally = play.progress.game_in(name).tally
+
   <button class="plain choice" aria-current={play.game.name == name} on.click={on.choose()}>
     <canvas
       width="384"
@@ -41,6 +44,11 @@ view PlotButton(name: PlotName, on.choose) {
     <span>{name.plot().title}</span>
     if play.progress.rosettes.get(name) is some(rosette) {
       <small class="rosette-{rosette.name}"><Icon name={icons.award}/>{rosette.name}</small>
+    }
+    if @tally.wins > 0 {
+      <small class={if @tally.golds > 0 { "rosette-gold" } else { "rosette-silver" }}>
+        <Icon name={icons.award}/>{wording.tally(@tally)}
+      </small>
     }
   </button>
 }

@@ -47,6 +47,14 @@ pub view Help(on.close) {
       "use its own tool on it, or the rake. A job's rosette goes by the most pieces that you had "
       "out on any one day."
     </p>
+    <p>
+      <b>"Your own garden sets challenges. "</b>
+      "Each is a one-day job with up to three flags, more as you win, and any tree will do. All "
+      "that was there stays put, and old holes can't be planted or raked. There's always an answer "
+      "in the barrow, with two pieces to spare: use no more pieces than it does for gold, and press "
+      "“A hint” to see one at a time. When you win or give up, the flags and the barrow's pieces "
+      "go, and the rest is yours to keep."
+    </p>
     <shortcuts.Sheet commands={commands}/>
     <p class="muted">"In the garden, the arrow keys move and Enter uses the tool."</p>
   </dialog.Dialog>
