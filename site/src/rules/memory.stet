@@ -80,7 +80,7 @@ pub fn Clue.witness(self, garden: Garden, spot: Spot) -> Spot? {
   }
 
   for other in 0..spot_count {
-    if bearing_of(spot, other) == @bearing and landmark_on(garden[other]) == @landmark {
+    if landmark_on(garden[other]) == @landmark and bearing_of(spot, other) == @bearing {
       return other
     }
   }
