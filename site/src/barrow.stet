@@ -34,12 +34,7 @@ fn draw_icon(canvas: HTMLCanvasElement, tool: Tool) {
   middle = Point { x: 48.0, y: 52.0 }
   match tool {
     :piece(piece) => at(pen, middle, () => grounds.draw_tile(pen, :piece(piece)), scale: 1.15)
-    :sapling(species) => at(
-      pen,
-      Point { x: 48.0, y: 64.0 },
-      () => grounds.draw_tile(pen, :tree(species, grown_age)),
-      scale: 0.95,
-    )
+    :sapling(species) => at(pen, middle, () => grounds.draw_tile(pen, :tree(species, grown_age)))
     :rake => at(pen, middle, () => props.rake(pen), turn: 0.6)
   }
 }

@@ -5,6 +5,7 @@ import ./helpers { color_of, hover_spot, open_garden, open_page, use_tool }
 with test_tabs
 
 const bone_white = "#fffaf0"
+const dark_lawn = "#91c261"
 const flag_orange = "#ff7a33"
 const gnome_hat = "#dc3b34"
 const glow = "#f3e47e"
@@ -60,4 +61,30 @@ test "he's seen crossing the lawn on the way to his bone" {
   expect color_of(tab, "E2") != empty_lawn
   wait(400ms)
   expect color_of(tab, "E2") == empty_lawn
+}
+
+test "the whole of a gnome shows behind a grown tree, down to his boots" {
+  set_time_limit(120s)
+  tab = open_page()
+  open_garden(tab, "The Old Orchard")
+  tab.set_reduced_motion(true)
+
+  // The gnome at J3 has nothing in front of him.
+  for (across, down) in [(0.0, -22.0), (0.0, 5.0), (-9.0, 18.0), (-7.0, 24.0), (7.0, 24.0)] {
+    expect color_of(tab, "E6", across: across, down: down)
+      == color_of(tab, "J3", across: across, down: down)
+  }
+}
+
+// A hole, a bone and a flag's ring all end within 26 of the middle of their spot.
+test "no crown reaches as far as a hole would on the spot behind it" {
+  set_time_limit(120s)
+  tab = open_page()
+  open_garden(tab, "The Old Orchard")
+  tab.set_reduced_motion(true)
+  for spot in ["B1", "J1", "B5", "J5"] {
+    for across in [-12.0, 12.0] {
+      expect color_of(tab, spot, across: across, down: 26.0) == dark_lawn
+    }
+  }
 }

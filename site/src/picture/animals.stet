@@ -17,7 +17,7 @@ pub fn draw(pen: Pen, garden: Garden, growth: Growth, seconds: F64) {
 
   last = trees.last() else return
   middle = trees[trees.size / 2]
-  perch = center_of(middle) + Point { x: 10.0, y: -69.0 } * growth.size_at(middle)
+  perch = center_of(middle) + Point { x: 14.0, y: -24.0 } * growth.size_at(middle)
   roots = center_of(last) + Point { x: 25.0, y: 28.0 }
   trees.truncate(most_butterflies)
   for visitor in wildlife.visitors(garden) {

@@ -27,6 +27,10 @@ pub data Scene {
 pub fn Scene.draw(self, pen: Pen, dog: Stance, growth: Growth, seconds: F64) {
   @draw_garden(pen, dog, growth, seconds)
   animals.draw(pen, @yard.garden, growth, seconds)
+  for likeness in @likenesses {
+    if likeness.spot != dog.spot() { likeness.draw_badges(pen) }
+  }
+
   if @is_finished { scenery.petals(pen, seconds) }
   if @cursor is some(spot) { at(pen, center_of(spot), () => @draw_cursor(pen, spot)) }
   if dog.pose == :asleep {
@@ -53,10 +57,6 @@ pub fn Scene.draw_garden(self, pen: Pen, dog: Stance, growth: Growth, seconds: F
   for spot in 0..grid.spot_count {
     @draw_upright(pen, spot, growth.size_at(spot), seconds)
     if end_of_his_row == spot { terrier.draw(pen, dog, @yard.is_carrying(), seconds) }
-  }
-
-  for likeness in @likenesses {
-    if likeness.spot != dog.spot() { likeness.draw_badges(pen) }
   }
 }
 

@@ -15,14 +15,15 @@ fn foliage_of(species: Species) -> Foliage {
 
 const boughs = [(-22.0, 5.0), (22.0, 5.0), (0.0, 10.0), (-14.0, -14.0), (14.0, -15.0), (0.0, -4.0)]
 
+// A tree is pruned low, so that at its full size it hides nothing on the spot behind it.
 pub fn draw(pen: Pen, species: Species, age: Age, seconds: F64 = 0.0) {
-  shadow(pen, 22.0, 34.0)
-  oval(pen, "#7a5a3e", 0.0, 22.0, 16.0, 6.0)
-  shape(pen, "#6b4630", "M-8 24 Q-3 10 -4 -18 H4 Q3 10 8 24 Q0 27 -8 24")
-  if age == 0 { line(pen, "#ead6a8", 4.0, "M15 26 V-2 m0 8 H-4") }
+  shadow(pen, 32.0, 32.0)
+  oval(pen, "#7a5a3e", 0.0, 34.0, 16.0, 6.0)
+  shape(pen, "#6b4630", "M-8 36 Q-3 22 -4 -6 H4 Q3 22 8 36 Q0 39 -8 36")
+  if age == 0 { line(pen, "#ead6a8", 4.0, "M15 38 V16 m0 10 H-4") }
   at(
     pen,
-    Point { x: (seconds * 0.9).sin() * 1.5, y: -28.0 },
+    Point { x: (seconds * 0.9).sin() * 1.5, y: -11.0 },
     () => crown(pen, foliage_of(species), age),
   )
 }
