@@ -72,7 +72,7 @@ dialog h2 { font-family: var(--font-heading); font-size: 1.35rem; }
 dialog.help { width: min(38rem, 94vw); max-width: none; }
 
 @media (max-width: 52rem) {
-  main { grid-template-columns: minmax(0, 1fr); padding-inline: 0.4rem; }
+  main { grid-template-columns: minmax(0, 1fr); padding-inline: 0.375rem; }
   h1 { padding-left: 0.4rem; font-size: 1.4rem; }
   .actions button { padding-inline: 0.45rem; }
 

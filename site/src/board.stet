@@ -42,6 +42,7 @@ fn animate(canvas: HTMLCanvasElement) {
       play.beat.stance(playback.seconds),
       growth,
       if is_still { 0.0 } else { now / 1000.0 },
+      stage.text_size(F64(canvas.client_width)),
     )
   }
 }
@@ -52,7 +53,7 @@ fn fit_to_screen(canvas: HTMLCanvasElement, pen: Pen) {
   scale = F64(width) / stage.width
   if canvas.width != width {
     canvas.width = width
-    canvas.height = (stage.height * scale).to_int_clamped(1, 2400)
+    canvas.height = (stage.height * scale).round().to_int_clamped(1, 2400)
   }
 
   pen.set_transform(scale, 0, 0, scale, 0, 0)

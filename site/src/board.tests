@@ -88,3 +88,24 @@ test "no crown reaches as far as a hole would on the spot behind it" {
     }
   }
 }
+
+test "on a phone, four badges fill the front of their spot and leave its bone in view" {
+  set_time_limit(120s)
+  tab = open_page()
+  tab.resize(390, 800)
+  open_garden(tab, "The Old Orchard")
+  tab.set_reduced_motion(true)
+
+  // This is just above the numbers, where the badges don't reach on a large screen.
+  expect [-30.0, -10.0, 10.0, 30.0].map(across => color_of(tab, "D6", across: across, down: 5.0))
+    == ["#b8480f", second_clue, "#8a3fa8", "#11705f"]
+  expect color_of(tab, "D6", across: -10.0, down: -13.5) == bone_white
+}
+
+test "on a phone, the grid's letters are enlarged" {
+  tab = open_page()
+  tab.resize(390, 800)
+
+  // These are near the two ends of the I, and further apart than its ends are on a large screen.
+  for down in [42.0, 56.0] { expect color_of(tab, "I7", down: down).starts_with("#f") }
+}

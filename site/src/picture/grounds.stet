@@ -5,7 +5,7 @@ import ../rules/yard { Yard }
 import ./brush { Pen, at }
 import ./pieces { Joins }
 import ./props
-import ./stage { center_of }
+import ./stage { Point, center_of }
 import ./trees
 
 pub fn is_flat(tile: Tile) -> Bool { tile.is_walkable() or tile == :piece(:pond) }
@@ -32,8 +32,9 @@ pub fn draw_spot(pen: Pen, garden: Garden, spot: Spot, size: F64, seconds: F64) 
   )
 }
 
-// Draws all that lies flat, and so goes under everything else.
-pub fn draw_flat(pen: Pen, yard: Yard, seconds: F64) {
+// Draws all that lies flat, and so goes under everything else. The bones are drawn `bone_lift`
+// further back, to leave room for large badges.
+pub fn draw_flat(pen: Pen, yard: Yard, seconds: F64, bone_lift: F64) {
   for spot, tile in yard.garden {
     if is_flat(tile) { draw_spot(pen, yard.garden, spot, 1.0, seconds) }
   }
@@ -50,7 +51,11 @@ pub fn draw_flat(pen: Pen, yard: Yard, seconds: F64) {
 
   for index, bone in yard.bones {
     :buried(spot) = bone.place else continue
-    at(pen, center_of(spot), () => props.buried_bone(pen, index == yard.wanted))
+    at(
+      pen,
+      center_of(spot) - Point { y: bone_lift },
+      () => props.buried_bone(pen, index == yard.wanted),
+    )
   }
 }
 

@@ -3,7 +3,7 @@ import browser
 import ../rules/grid { Spot }
 import ../rules/walking { Distances }
 import ../rules/yard { Yard }
-import ./brush { Pen, at, block, cream, dot, line, words }
+import ./brush { Pen, at, block, cream, line, words }
 import ./stage { Point, center_of }
 
 // A clue has the same number and color on the lawn, in his bubble and in the list beside it.
@@ -48,20 +48,31 @@ pub fn Likeness.draw_glow(self, pen: Pen) {
   at(pen, center_of(@spot), () => block(pen, "#f3e47e", -37.0, -32.0, 74.0, 64.0, corner: 12.0))
 }
 
-pub fn Likeness.draw_badges(self, pen: Pen) {
-  var x = F64(@fits.count(fits => fits) - 1) * -8.5
+// This is how much taller a badge is than at its smallest, to fit its number.
+pub fn extra_height(text_size: Int) -> F64 { F64(text_size - 11) * 0.75 }
+
+// The badges stand along the front of the spot. Large ones are narrowed, so that they fit on it and
+// stay apart from the next spot's.
+pub fn Likeness.draw_badges(self, pen: Pen, text_size: Int) {
+  count = F64(@fits.count(fits => fits))
+  height = 17.0 + extra_height(text_size)
+  width = min(min(height, 23.0), stage.spot_width / count)
+  var place = center_of(@spot) + Point { x: (1.0 - count) * width / 2.0, y: 32.0 - height / 2.0 }
   for index, fits in @fits {
     if not fits { continue }
     opacity = if @is_reachable { 1.0 } else { 0.35 }
-    at(pen, center_of(@spot) + Point { x, y: 22.0 }, () => badge(pen, index), opacity: opacity)
-    x += 17.0
+    at(pen, place, () => badge(pen, index, width, height, text_size), opacity: opacity)
+    place.x += width
   }
 }
 
-pub fn badge(pen: Pen, index: Int) {
-  dot(pen, cream, 0.0, 0.0, 9.5)
-  dot(pen, clue_color(index), 0.0, 0.0, 8.3)
-  words(pen, cream, "{index + 1}", 0.0, 0.5, 11)
+// A narrow badge has squarer corners and no rim at its sides, which would run into its number.
+pub fn badge(pen: Pen, index: Int, width: F64, height: F64, text_size: Int) {
+  (x, y) = (-width / 2.0, -height / 2.0)
+  (rim, corner) = if width < height { (0.0, 5.0) } else { (1.2, width / 2.0) }
+  block(pen, cream, x - rim, y - 1.2, width + 2.0 * rim, height + 2.4, corner: corner + rim)
+  block(pen, clue_color(index), x, y, width, height, corner: corner)
+  words(pen, cream, "{index + 1}", 0.0, F64(text_size) * 0.05, text_size)
 }
 
 // Joins a spot to each landmark that reminds him of his bone there.

@@ -24,11 +24,12 @@ pub data Scene {
 }
 
 // `seconds` drives whatever sways, drifts or flutters.
-pub fn Scene.draw(self, pen: Pen, dog: Stance, growth: Growth, seconds: F64) {
-  @draw_garden(pen, dog, growth, seconds)
+pub fn Scene.draw(self, pen: Pen, dog: Stance, growth: Growth, seconds: F64, text_size: Int) {
+  @draw_garden(pen, dog, growth, seconds, text_size: text_size)
   animals.draw(pen, @yard.garden, growth, seconds)
+  scenery.labels(pen, text_size)
   for likeness in @likenesses {
-    if likeness.spot != dog.spot() { likeness.draw_badges(pen) }
+    if likeness.spot != dog.spot() { likeness.draw_badges(pen, text_size) }
   }
 
   if @is_finished { scenery.petals(pen, seconds) }
@@ -42,10 +43,17 @@ pub fn Scene.draw(self, pen: Pen, dog: Stance, growth: Growth, seconds: F64) {
   terrier.draw_mood(pen, dog)
 }
 
-pub fn Scene.draw_garden(self, pen: Pen, dog: Stance, growth: Growth, seconds: F64) {
+pub fn Scene.draw_garden(
+  self,
+  pen: Pen,
+  dog: Stance,
+  growth: Growth,
+  seconds: F64,
+  text_size: Int = 11,
+) {
   scenery.draw(pen, seconds)
   for likeness in @likenesses { likeness.draw_glow(pen) }
-  grounds.draw_flat(pen, @yard, seconds)
+  grounds.draw_flat(pen, @yard, seconds, marks.extra_height(text_size))
   if dog.pose == :digging {
     at(pen, dog.position, () => props.hole(pen), scale: dog.progress)
   }

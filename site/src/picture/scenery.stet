@@ -2,7 +2,7 @@
 import browser
 import math { pi }
 import ../rules/grid
-import ./brush { Pen, at, block, dot, line, oval, shape, words }
+import ./brush { Pen, at, block, cream, dot, line, oval, shape, words }
 import ./stage { Point, lawn_left, lawn_top, scatter, spot_height, spot_width }
 
 const fence_top = 100.0
@@ -20,7 +20,6 @@ pub fn draw(pen: Pen, seconds: F64) {
   fence(pen)
   block(pen, "#5f9147", 0.0, lawn_top - 8.0, stage.width, stage.height)
   for spot in 0..grid.spot_count { at(pen, stage.center_of(spot), () => turf(pen, spot)) }
-  labels(pen)
 }
 
 fn sky(pen: Pen, seconds: F64) {
@@ -72,15 +71,16 @@ fn turf(pen: Pen, spot: grid.Spot) {
   }
 }
 
-fn labels(pen: Pen) {
+pub fn labels(pen: Pen, text_size: Int) {
+  size = max(text_size, 14)
   for spot in 0..grid.spot_count {
     (name, center) = (grid.name_of(spot), stage.center_of(spot))
     if grid.row_of(spot) == 0 {
-      words(pen, "#e3f1cf", name[..1], center.x, stage.height - 14.0, 14)
+      words(pen, cream, name[..1], center.x, stage.height - 15.0, size)
     }
 
     if grid.column_of(spot) == 0 {
-      words(pen, "#e3f1cf", name[1..], lawn_left / 2.0, center.y, 14)
+      words(pen, cream, name[1..], lawn_left / 2.0, center.y, size)
     }
   }
 }

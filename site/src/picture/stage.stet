@@ -11,6 +11,12 @@ pub const lawn_top = 170.0
 pub data Point { x: F64 = 0.0, y: F64 = 0.0 }
 pub Point is vector
 
+// This is the size of the smallest text that a player plans by, in the picture's units. It's at
+// least 11 pixels on any screen from a phone's up, and stops growing where four badges fill a spot.
+pub fn text_size(shown_width: F64) -> Int {
+  (11.0 * width / max(shown_width, 1.0)).ceil().to_int_clamped(11, 29)
+}
+
 pub fn center_of(spot: Spot) -> Point {
   Point {
     x: lawn_left + (F64(grid.column_of(spot)) + 0.5) * spot_width,
