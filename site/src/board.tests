@@ -109,3 +109,17 @@ test "on a phone, the grid's letters are enlarged" {
   // These are near the two ends of the I, and further apart than its ends are on a large screen.
   for down in [42.0, 56.0] { expect color_of(tab, "I7", down: down).starts_with("#f") }
 }
+
+test "the bubble draws two steps and three steps round a corner" {
+  tab = open_page()
+  tab.set_reduced_motion(true)
+  open_garden(tab, "The Old Orchard")
+
+  // The bubble is centered at 560 by 82, and A1 at 80 by 205. Each bone is a row behind its
+  // landmark.
+  for (bone, landmark) in [(412.0, 372.0), (784.0, 704.0)] {
+    expect color_of(tab, "A1", across: bone, down: -144.5) == bone_white
+    expect color_of(tab, "A1", across: bone + 15.0, down: -97.0) == "#b5d98a"
+    expect color_of(tab, "A1", across: landmark, down: -109.5) != bone_white
+  }
+}

@@ -5,6 +5,7 @@ import ../rules/yard { Yard }
 import ./acting { Pose, Stance }
 import ./brush { Pen, at, block, cream, dot, ink, line, oval, words }
 import ./grounds
+import ./growth
 import ./marks
 import ./props
 import ./stage { Point }
@@ -63,19 +64,19 @@ fn trail(pen: Pen, dog: Stance) {
   }
 }
 
-// This is how many columns and rows the bone lies from its landmark in a clue's little picture.
+// This is how many columns and rows the bone lies from its landmark in a clue's little picture. The
+// longer ones turn a corner, to show that steps needn't be in a line.
 table offset_of(bearing: Bearing) -> (Int, Int) {
   :behind      => (0, -1)
   :in_front    => (0, 1)
   :left        => (-1, 0)
   :right       => (1, 0)
-  :two_steps   => (2, 0)
-  :three_steps => (3, 0)
+  :two_steps   => (1, -1)
+  :three_steps => (2, -1)
 }
 
 fn draw_clue(pen: Pen, clue: Clue, index: Int) {
-  scale = if clue.bearing == :three_steps { 0.44 } else { 0.5 }
-  at(pen, Point { y: -4.0 }, () => sketch(pen, clue, index), scale: scale)
+  at(pen, Point { y: -4.0 }, () => sketch(pen, clue, index), scale: 0.5)
   words(pen, marks.clue_color(index), clue.bearing.words, 0.0, 42.0, 14)
   words(pen, marks.clue_color(index), clue.landmark.noun(), 0.0, 57.0, 14)
 }
@@ -85,10 +86,12 @@ fn sketch(pen: Pen, clue: Clue, index: Int) {
   steps = across.abs() + down.abs()
   bone = Point { x: F64(across) * stage.spot_width, y: F64(down) * stage.spot_height } * 0.5
   for step in 0..=steps {
-    at(pen, bone * (2.0 * F64(step) / F64(steps) - 1.0), () => {
-      block(pen, "#b5d98a", -38.0, -33.0, 76.0, 66.0, corner: 12.0)
-      if 0 < step < steps { props.paw_print(pen) }
-    })
+    // He goes along the landmark's row, and turns for the last step.
+    place = if step == steps { bone } else { Point { x: F64(step) * stage.spot_width } - bone }
+    at(pen, place, () => block(pen, "#b5d98a", -38.0, -33.0, 76.0, 66.0, corner: 12.0))
+    if 0 < step < steps {
+      at(pen, place, () => props.paw_print(pen), turn: if step == steps - 1 { -0.8 } else { 0.0 })
+    }
   }
 
   landmark: Tile = if clue.landmark is :piece(piece) {
@@ -98,7 +101,7 @@ fn sketch(pen: Pen, clue: Clue, index: Int) {
   }
 
   at(pen, bone, () => props.bone(pen), scale: 1.8, turn: -0.3)
-  at(pen, bone * -1.0, () => grounds.draw_tile(pen, landmark))
+  at(pen, bone * -1.0, () => grounds.draw_tile(pen, landmark), scale: growth.full_size(landmark))
   at(
     pen,
     Point { x: -bone.x.abs() - 42.0, y: -bone.y.abs() - 24.0 },

@@ -19,7 +19,7 @@ pub fn Growth.advance(edit self, garden: Garden, seconds: F64) {
   }
 }
 
-fn full_size(tile: Tile) -> F64 {
+pub fn full_size(tile: Tile) -> F64 {
   match tile {
     :lawn | :hole => 0.3
     :tree(_, age) => 0.46 + 0.38 * F64(age) / F64(grown_age)
