@@ -26,7 +26,12 @@ fn at_spot(tab: BrowserTab, name: Str) -> Text {
 fn flags(tab: BrowserTab) -> List<Text> {
   brief = tab.texts(css("aside h2 + p"))[0]
   names = brief.strip_prefix("A challenge! Get Mungo to dig at ") else return []
-  names.cut_text(" in one").0.split_text(" and ").list().map(name => "{name}")
+  names.cut_text(" in one").0
+    .replace(",", "")
+    .replace(" and", "")
+    .words()
+    .list()
+    .map(name => "{name}")
 }
 
 fn all_hints(tab: BrowserTab) -> List<Text> {

@@ -64,7 +64,9 @@ fn steps(count: Int) -> Text { count.with_noun("step", "steps") }
 
 pub fn brief(game: Game) -> Text {
   if game.challenge is none { return game.plot().brief }
-  flags = game.flags().map(grid.name_of).join(" and ")
+  var names = game.flags().map(grid.name_of)
+  last = names.pop() else panic("a challenge has a flag")
+  flags = if names.is_empty() { last } else { "{names.join(", ")} and {last}" }
   "A challenge! Get Mungo to dig at {flags} in one outing, and plant any tree there. All that was here before stays put."
 }
 
