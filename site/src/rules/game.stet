@@ -5,10 +5,11 @@ import ./garden { Garden, Piece, Species, Tile, grown_age }
 import ./grid { Spot }
 import ./outing { Outing }
 import ./plots { Plot, PlotName }
+import ./puzzle
 import ./setter
 import ./terms { Terms }
 import ./tools { Refusal, Tool }
-import ./yard { Appeal, Yard }
+import ./yard { Appeal, Yard, cleared }
 
 pub type Game {
   pub readonly name: PlotName,
@@ -43,6 +44,13 @@ pub type Game {
       and @days_gone == old @days_gone
   }
   claim every method except [let_out, set_challenge] { @pieces_used == old @pieces_used }
+  claim every method except [work] { @tally == old @tally }
+  // All that stood in the garden as a challenge was set still does, even as that challenge ends.
+  claim every method {
+    if old @challenge is some(open) {
+      only_lawn_changed(open.garden, @yard.garden) and (@challenge is none or @challenge == open)
+    }
+  }
   // A hole that has been won at a flag is never lost, and nor is the tree that's planted in it.
   claim every method {
     every flag in (old self).flags() {
@@ -200,8 +208,9 @@ pub fn Game.work(edit self, tool: Tool, spot: Spot) {
   // Until the job is over, a fair move is accepted, and does what was asked.
   spec is_open = (old self).standing() is :laying_out | :ready_to_plant
   spec was = (old @yard).garden[spot]
-  claim if not is_open { fails }
-  claim if is_open and tool is :sapling(species) and was == :hole {
+  spec is_old_hole = old @challenge is some(open) and open.garden[spot] == :hole
+  claim if not is_open or is_old_hole { fails }
+  claim if is_open and tool is :sapling(species) and was == :hole and not is_old_hole {
     succeeds and @yard.garden[spot] == :tree(species, if @is_all_planted() { grown_age } else { 0 })
   }
 
@@ -226,6 +235,24 @@ pub fn Game.work(edit self, tool: Tool, spot: Spot) {
     to == from
       or (other == spot and to != :hole)
       or (@is_all_planted() and from is :tree(species, _) and to == :tree(species, grown_age))
+      or (old @challenge is some(open)
+        and @challenge is none
+        and to == cleared(open.garden[other], from))
+  }
+
+  // A challenge is won just as its last flag is planted. The barrow's pieces go, and it's counted.
+  claim if old @challenge is some(open)
+      and every flag in open.puzzle.flags { @yard.garden[flag].is_tree() } {
+    is_gold = @pieces_used <= open.puzzle.answer.size
+    @challenge is none
+      and @prize == if is_gold { Rosette.gold } else { Rosette.silver }
+      and @tally.wins == old @tally.wins + 1
+      and @tally.golds == old @tally.golds + Int(is_gold)
+      and every other: Spot {
+        open.garden[other] != :lawn or @yard.garden[other] is not :piece(_)
+      }
+  } else {
+    @challenge == old @challenge and @tally == old @tally and @prize == old @prize
   }
 
   if @refusal_by_job(tool, spot) is some(refusal) { fail refusal }
@@ -285,6 +312,8 @@ pub fn Game.let_out(edit self) -> Outing? {
     @pieces_used == max(old @pieces_used, pieces_added(terms.garden, (old @yard).garden))
   }
 
+  claim if result is not none { @yard == puzzle.morning_after(old @yard) }
+  claim @challenge == old @challenge
   claim if result is not none {
     @appeals == @flags().map(flag => (old @yard).appeal_of(flag))
   }
@@ -299,10 +328,23 @@ pub fn Game.let_out(edit self) -> Outing? {
 
 // Returns false if there's a job or a challenge already, or if no fair one is found.
 pub fn Game.set_challenge(edit self) -> Bool {
+  claim @yard == old @yard
+  claim if result {
+    (old self).terms() is none
+      and @pieces_used == 0
+      and @challenge is some(open)
+      and open.puzzle == setter.devise(@yard, @tally.wins)
+      and open.puzzle.is_fair(@yard)
+      and open.garden == @yard.garden
+      and open.days_gone == @days_gone
+  } else {
+    identical(self, old self) and (@terms() is not none or setter.has_none_of_one_piece(@yard))
+  }
+
   if @terms() is not none { return false }
-  puzzle = setter.devise(@yard, @tally.wins) else return false
+  found = setter.devise(@yard, @tally.wins) else return false
   spares = setter.spares(@yard, @tally.wins)
-  @challenge = Challenge { puzzle, spares, garden: @yard.garden, days_gone: @days_gone }
+  @challenge = Challenge { puzzle: found, spares, garden: @yard.garden, days_gone: @days_gone }
   @pieces_used = 0
   @appeals = []
   @prize = none
@@ -311,8 +353,19 @@ pub fn Game.set_challenge(edit self) -> Bool {
 
 // Returns false if no challenge is open.
 pub fn Game.give_up(edit self) -> Bool {
-  open = @challenge.take() else return false
-  @yard.clear_pieces_since(open.garden)
+  claim result == (old @challenge is not none) and @challenge is none
+  claim if old @challenge is some(open) {
+    every spot: Spot {
+      @yard.garden[spot] == cleared(open.garden[spot], (old @yard).garden[spot])
+    }
+  } else {
+    identical(self, old self)
+  }
+
+  if @challenge is none { return false }
+  terms = @terms() else panic("a challenge has terms")
+  @yard.clear_pieces_since(terms.garden)
+  @challenge = none
   true
 }
 

@@ -1,5 +1,4 @@
 import ./helpers { at }
-import ./puzzle { Placing }
 
 const pot = Tool.piece(:pot)
 
@@ -55,7 +54,7 @@ fn challenged(take game: Game) -> Game {
   game
 }
 
-fn answer_of(game: Game) -> List<Placing> {
+fn answer_of(game: Game) -> List<puzzle.Placing> {
   game.challenge?.puzzle.answer else panic("none is open")
 }
 

@@ -15,8 +15,10 @@ pub Placing is Json
 pub Puzzle is Json
 
 pub fn Puzzle.is_fair(self, yard: Yard) -> Bool {
+  claim if result { @is_winnable(yard) and @is_not_free(yard) }
+
   if @flags.is_empty() or not 1 <= @answer.size <= most_pieces { return false }
-  if not have_room(yard, @flags + @answer.map(placing => placing.spot)) { return false }
+  if not @has_room_for_flags(yard) { return false }
   laid = lay_out(yard, @answer) else return false
   @flags.all(flag => laid.search().matches(flag) > 0)
     and @holes_dug(yard, @answer) == @flags.size
@@ -25,12 +27,48 @@ pub fn Puzzle.is_fair(self, yard: Yard) -> Bool {
     and not would_cut_off(yard, @flags)
 }
 
-// Each spot is lawn that hides no bone, and none is named twice.
-fn have_room(yard: Yard, spots: [Spot]) -> Bool {
-  spots.all(spot => is_clear(yard, spot) and spots.count(other => other == spot) == 1)
+// The flags are on clear lawn that the answer leaves free, and with it down he digs at every one.
+pub spec fn Puzzle.is_winnable(self, yard: Yard) -> Bool {
+  @flags.size >= 1
+    and 1 <= @answer.size <= 4
+    and lay_out(yard, @answer) is some(laid)
+    and every i, flag in @flags {
+      @has_own_spot(i, yard) and morning_after(laid).garden[flag] == :hole
+    }
+}
+
+pub spec fn Puzzle.has_own_spot(self, i: Int, yard: Yard) -> Bool {
+  @flags.get(i) is some(flag)
+    and is_clear(yard, flag)
+    and (every placing in @answer { placing.spot != flag })
+    and every earlier in 0..i { @flags[earlier] != flag }
+}
+
+// With no piece down, he digs at no flag.
+pub spec fn Puzzle.is_not_free(self, yard: Yard) -> Bool {
+  every flag in @flags { morning_after(yard).garden[flag] != :hole }
+}
+
+// Each flag has its own spot of clear lawn, which the answer leaves free.
+fn Puzzle.has_room_for_flags(self, yard: Yard) -> Bool {
+  claim result == every i in 0..@flags.size { @has_own_spot(i, yard) }
+
+  for i, flag in @flags {
+    invariant every done in 0..i { @has_own_spot(done, yard) }
+
+    if not is_clear(yard, flag) or @answer.any(placing => placing.spot == flag) { return false }
+    for earlier in 0..i {
+      if @flags[earlier] == flag { return false }
+    }
+  }
+
+  true
 }
 
 pub fn is_clear(yard: Yard, spot: Spot) -> Bool {
+  claim result
+    == (yard.garden[spot] == :lawn and every bone in yard.bones { bone.place != :buried(spot) })
+
   yard.garden[spot] == :lawn and yard.bone_under(spot) is none
 }
 
@@ -49,13 +87,34 @@ pub fn Puzzle.needless_piece(self, yard: Yard) -> Placing? {
 
 // It's none if there's no room for one of the pieces.
 pub fn lay_out(yard: Yard, layout: [Placing]) -> Yard? {
+  claim if result is some(laid) { is_laid_out(yard, layout, laid) }
+  claim if layout.is_empty() { result == yard }
+
   var laid = yard
-  for placing in layout {
+  for done, placing in layout {
+    invariant is_laid_out(yard, layout[..done], laid)
+
     if laid.garden[placing.spot] != :lawn { return none }
     laid.work(:piece(placing.piece), placing.spot) catch _ { return none }
   }
 
   laid
+}
+
+// Each piece stands on its own spot of clear lawn, and nothing else has changed.
+pub spec fn is_laid_out(yard: Yard, layout: [Placing], laid: Yard) -> Bool {
+  laid.bones == yard.bones
+    and laid.wanted == yard.wanted
+    and laid.dog == yard.dog
+    and laid.home == yard.home
+    and (every i, placing in layout {
+      is_clear(yard, placing.spot)
+        and laid.garden[placing.spot] == :piece(placing.piece)
+        and every earlier in 0..i { layout[earlier].spot != placing.spot }
+    })
+    and every spot: Spot {
+      laid.garden[spot] == yard.garden[spot] or any placing in layout { placing.spot == spot }
+    }
 }
 
 // Plays a day on a copy of the yard.

@@ -21,7 +21,13 @@ pub table flags_wanted(wins: Size) -> Int {
 }
 
 pub fn devise(yard: Yard, wins: Size) -> Puzzle? {
-  require yard.dog == yard.home
+  proved require yard.dog == yard.home
+  claim if result is some(found) { found.is_fair(yard) }
+  claim if result is some(found) {
+    found.flags.size <= if wins < 2 { 1 } else if wins < 4 { 2 } else { 3 }
+  }
+
+  claim if result is none { has_none_of_one_piece(yard) }
 
   usual = puzzle.morning_after(yard)
   wanted = flags_wanted(wins)
@@ -36,6 +42,19 @@ pub fn devise(yard: Yard, wins: Size) -> Puzzle? {
   }
 
   best else try first_of_one_piece(yard)
+}
+
+// One flag is enough to try. If a piece is a fair answer for several, it is for the furthest alone.
+pub spec fn has_none_of_one_piece(yard: Yard) -> Bool {
+  every piece: Piece {
+    every spot: Spot { has_no_flag(yard, Placing { piece, spot }) }
+  }
+}
+
+spec fn has_no_flag(yard: Yard, placing: Placing) -> Bool {
+  every flag: Spot {
+    not Puzzle { flags: [flag], answer: [placing] }.is_fair(yard)
+  }
 }
 
 // The barrow's two spare pieces are of kinds that might have helped.
@@ -55,6 +74,9 @@ data Trial { layout: List<Placing>, laid: Yard, walked: List<Spot> = [], flags: 
 // Changes a layout at random, and keeps each change that doesn't cost a flag. `usual` is the yard
 // as he'd leave it with no piece down.
 fn propose(yard: Yard, usual: Yard, wanted: Int, edit rng: Rng) -> Puzzle {
+  proved require yard.dog == yard.home
+  claim result.flags.size <= max(wanted, 0)
+
   var current = Trial { layout: [], laid: yard }
   for _ in 0..changes_per_start {
     trial = try_layout(yard, usual, vary(current, edit rng), wanted) else continue
@@ -66,6 +88,9 @@ fn propose(yard: Yard, usual: Yard, wanted: Int, edit rng: Rng) -> Puzzle {
 }
 
 fn try_layout(yard: Yard, usual: Yard, layout: List<Placing>, wanted: Int) -> Trial? {
+  proved require yard.dog == yard.home
+  claim if result is some(trial) { trial.flags.size <= max(wanted, 0) }
+
   var trial = Trial { layout, laid: try lay_out(yard, layout) }
   var morning = copy trial.laid
   for stop in outing.let_out(edit morning).stops {
@@ -117,6 +142,8 @@ fn obstacle(trial: Trial, edit rng: Rng) -> List<Placing> {
 }
 
 fn trimmed(take found: Puzzle, yard: Yard) -> Puzzle {
+  claim result.flags == (old found).flags
+
   while found.needless_piece(yard) is some(needless) {
     found.answer.retain(placing => placing != needless)
   }
@@ -126,17 +153,44 @@ fn trimmed(take found: Puzzle, yard: Yard) -> Puzzle {
 
 // Tries every piece on every spot, so that no garden is refused for want of luck.
 fn first_of_one_piece(yard: Yard) -> Puzzle? {
+  claim if result is some(found) {
+    found.is_fair(yard) and found.flags.size == 1
+  } else {
+    has_none_of_one_piece(yard)
+  }
+
   usual = puzzle.morning_after(yard)
-  for piece in Piece.all {
-    for spot in 0..spot_count {
-      answer: List<Placing> = [Placing { piece, spot }]
-      morning = puzzle.morning_after(lay_out(yard, answer) else continue)
-      for flag in 0..spot_count {
-        if morning.garden[flag] != :hole or usual.garden[flag] == :hole { continue }
-        found = Puzzle { flags: [flag], answer }
-        if found.is_fair(yard) { return found }
-      }
+  for done, piece in Piece.all {
+    invariant every tried: Piece {
+      Int(tried) >= done or every spot: Spot { has_no_flag(yard, Placing { piece: tried, spot }) }
     }
+
+    for spot in 0..spot_count {
+      invariant every tried in 0..spot { has_no_flag(yard, Placing { piece, spot: tried }) }
+
+      if first_with(Placing { piece, spot }, yard, usual) is some(found) { return found }
+    }
+  }
+
+  none
+}
+
+fn first_with(placing: Placing, yard: Yard, usual: Yard) -> Puzzle? {
+  proved require usual == puzzle.morning_after(yard)
+  claim if result is some(found) {
+    found.is_fair(yard) and found.flags.size == 1
+  } else {
+    has_no_flag(yard, placing)
+  }
+
+  answer: List<Placing> = [placing]
+  morning = puzzle.morning_after(try lay_out(yard, answer))
+  for flag in 0..spot_count {
+    invariant every tried in 0..flag { not Puzzle { flags: [tried], answer }.is_fair(yard) }
+
+    if morning.garden[flag] != :hole or usual.garden[flag] == :hole { continue }
+    found = Puzzle { flags: [flag], answer }
+    if found.is_fair(yard) { return found }
   }
 
   none
