@@ -13,6 +13,12 @@ pub Challenge is Json
 pub Tally is Json
 
 pub fn Challenge.terms(self) -> Terms {
+  // The barrow holds the answer and two more pieces.
+  claim result.barrow.size == @puzzle.answer.size + 2
+  claim every piece: Piece {
+    result.barrow.count_of(piece) >= @puzzle.answer.count(placing => placing.piece == piece)
+  }
+
   Terms {
     garden: @garden,
     flags: @puzzle.flags,

@@ -74,7 +74,7 @@ spec fn keeps_to(terms: Terms, garden: Garden, days_gone: Int) -> Bool {
     and every flag in terms.flags { garden[flag] is not :piece(_) }
 }
 
-spec fn added(piece: Piece, first: [Tile], now: [Tile]) -> Int {
+pub spec fn added(piece: Piece, first: [Tile], now: [Tile]) -> Int {
   now.count(tile => tile == :piece(piece)) - first.count(tile => tile == :piece(piece))
 }
 
