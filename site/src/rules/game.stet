@@ -108,7 +108,25 @@ pub fn Game.new(name: PlotName) -> Game {
 pub fn Game.plot(self) -> read Plot { @name.plot() }
 
 // It's none if there are no limits.
-pub fn Game.terms(self) -> Terms? { terms_of(@name, @challenge) }
+pub fn Game.terms(self) -> Terms? {
+  claim (result is none) == (@plot().job is none and @challenge is none)
+  claim if result is some(terms) and @plot().job is some(job) {
+    terms.garden == @plot().plan.garden
+      and terms.flags == @plot().plan.flags
+      and terms.barrow == job.barrow
+      and terms.par == job.par
+      and terms.last_day == job.days
+  }
+
+  claim if result is some(terms) and @challenge is some(open) {
+    terms.garden == open.garden
+      and terms.flags == open.puzzle.flags
+      and terms.par == open.puzzle.answer.size
+      and terms.last_day == open.days_gone + 1
+  }
+
+  terms_of(@name, @challenge)
+}
 
 pub fn Game.flags(self) -> List<Spot> { @terms()?.flags else [] }
 
