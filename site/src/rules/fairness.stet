@@ -30,7 +30,6 @@ fn lay_answer(edit game: Game, open: Challenge) {
   spec first = game
   for done, placing in answer {
     invariant is_same_day(first, game) and is_laid_out(first.yard, answer[..done], game.yard)
-    invariant pieces_added(open.garden, game.yard.garden) == done
     invariant every piece: Piece {
       added(piece, open.garden, game.yard.garden) == answer[..done].count(it => it.piece == piece)
     }

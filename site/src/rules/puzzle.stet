@@ -54,8 +54,6 @@ fn Puzzle.has_room_for_flags(self, yard: Yard) -> Bool {
   claim result == every i in 0..@flags.size { @has_own_spot(i, yard) }
 
   for i, flag in @flags {
-    invariant every done in 0..i { @has_own_spot(done, yard) }
-
     if not is_clear(yard, flag) or @answer.any(placing => placing.spot == flag) { return false }
     for earlier in 0..i {
       if @flags[earlier] == flag { return false }
@@ -91,9 +89,7 @@ pub fn lay_out(yard: Yard, layout: [Placing]) -> Yard? {
   claim if layout.is_empty() { result == yard }
 
   var laid = yard
-  for done, placing in layout {
-    invariant is_laid_out(yard, layout[..done], laid)
-
+  for placing in layout {
     if laid.garden[placing.spot] != :lawn { return none }
     laid.work(:piece(placing.piece), placing.spot) catch _ { return none }
   }
