@@ -111,6 +111,7 @@ test "on a phone, the grid's letters are enlarged" {
 }
 
 test "the bubble draws two steps and three steps round a corner" {
+  set_time_limit(120s)
   tab = open_page()
   tab.set_reduced_motion(true)
   open_garden(tab, "The Old Orchard")

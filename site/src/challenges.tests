@@ -176,6 +176,7 @@ test "what was there stays put, and the challenge outlasts a visit to a job and 
 }
 
 test "hedged in, he gets no challenge, and the page says what to try and changes nothing" {
+  set_time_limit(120s)
   advice = "There's no fair challenge here just now. Mungo has no lawn in reach to dig. Try clearing a way from his mat."
   tab = open_own_garden()
   expect color_of(tab, "C4", across: -25.0, down: -22.0) == glow

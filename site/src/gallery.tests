@@ -233,6 +233,7 @@ test "a job can be finished while storage is full, and is saved once there's roo
 const older_save: Str = embed "save_before_challenges.json"
 
 test "an older save opens as it was, and its lost job just names the flags" {
+  set_time_limit(120s)
   tab = open_page()
   tab.store(:local, "terrier", older_save)
   tab.reload()

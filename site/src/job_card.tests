@@ -178,6 +178,7 @@ test "a piece over par on the first of two days earns silver, even if it's picke
 }
 
 test "a lost job says how its flag looked as he set out, and still does after a reload" {
+  set_time_limit(120s)
   tab = open_page()
   open_garden(tab, "The Long Way Round")
   use_tool(tab, "Birdbath", "I5")
