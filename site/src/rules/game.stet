@@ -318,6 +318,32 @@ fn Game.refusal_by_job(self, tool: Tool, spot: Spot) -> Refusal? {
   none
 }
 
+// Returns the piece or the tree on a spot, or fails with why it can't be picked up.
+pub fn Game.movable_at(self, spot: Spot) -> Tile {
+  thing = @yard.movable_at(spot)
+
+  // A job lets you move just what it would let you rake away.
+  if @refusal_by_job(:rake, spot) is some(refusal) { fail refusal }
+  thing
+}
+
+pub fn Game.move(edit self, from: Spot, to: Spot) {
+  thing = @movable_at(from)
+  if @refusal_to_move_by_job(thing, to) is some(refusal) { fail refusal }
+  @yard.move(from, to)
+}
+
+fn Game.refusal_to_move_by_job(self, thing: Tile, to: Spot) -> Refusal? {
+  terms = try @terms()
+  if terms.garden[to] == :hole { return :old_hole }
+  if not terms.flags.has(to) { return none }
+  if not thing.is_tree() { return :kept_for_tree }
+
+  // Filling the last flag grows a job's trees, or clears away a challenge's pieces.
+  is_last = terms.flags.all(flag => flag == to or @yard.garden[flag].is_tree())
+  if is_last and @yard.garden[to] == :hole { :needs_new_tree } else { none }
+}
+
 // Plays a day. It's none if the job has no more days, or needs no more holes.
 pub fn Game.let_out(edit self) -> Outing? {
   claim (result is not none) == ((old self).standing() == :laying_out)

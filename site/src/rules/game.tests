@@ -134,3 +134,59 @@ test "a job has no challenge to set or give up, and one challenge can't replace 
   var job = Game(:behind_the_pot), own = challenged(Game(:own_garden))
   expect not job.set_challenge() and not job.give_up() and not own.set_challenge()
 }
+
+test "in a job, only your own pieces move, never to a flag, and the barrow has no say" {
+  var game = Game(:behind_the_pot)
+  game.work(pot, at("G6"))
+  expect game.move(at("I6"), at("E4")) fails Refusal.not_yours
+  expect game.move(at("G6"), at("E3")) fails Refusal.kept_for_tree
+  expect game.move(at("G6"), at("G3")) fails Refusal.is_occupied
+  game.move(at("G6"), at("E4"))
+  expect game.left_in_barrow(:pot) == 0 and game.yard.garden[at("G6")] == :lawn
+}
+
+test "nothing moves in a job that's finished or out of days" {
+  var won = Game(:behind_the_pot), lost = Game(:behind_the_pot)
+  won.work(pot, at("E4"))
+  play_and_plant(edit won, species: :apple)
+  expect won.move(at("E4"), at("A1")) fails Refusal.job_finished
+  lost.work(pot, at("G6"))
+  _ = lost.let_out()
+  expect lost.move(at("G6"), at("A1")) fails Refusal.out_of_days
+}
+
+test "a tree may be moved to a flag's hole and then stays, but the last flag needs a new one" {
+  var game = Game(:gnome_from_gnome)
+  for name in ["H3", "F5"] { game.work(:piece(:gnome), at(name)) }
+  game.work(:piece(:lavender), at("F4"))
+  _ = game.let_out()
+  game.work(:sapling(:cherry), at("B6"))
+  if each(false, true) {
+    game.move(at("B6"), at("G3"))
+    expect game.flags_planted() == 1 and game.yard.garden[at("G3")] == :tree(:cherry, 0)
+    expect game.move(at("G3"), at("E5")) fails Refusal.kept_for_tree
+  } else {
+    game.work(:sapling(:cherry), at("G3"))
+    expect game.move(at("B6"), at("E5")) fails Refusal.needs_new_tree
+  }
+}
+
+test "in a challenge, what was there can't be moved, and a move can't fill an old hole or win" {
+  var game = Game(:own_garden)
+  _ = game.let_out()
+  expect game.set_challenge()
+  expect game.move(at(each("C5", "K1")), at("A7")) fails Refusal.was_there
+  lay_answer(edit game)
+  _ = game.let_out()
+  game.work(:sapling(:maple), at("J3"))
+  expect game.move(at("J3"), at("C4")) fails Refusal.old_hole
+  expect game.move(at("J3"), game.flags()[0]) fails Refusal.needs_new_tree
+}
+
+test "a barrow's piece that has been moved still goes when the challenge ends" {
+  var game = challenged(Game(:own_garden))
+  lay_answer(edit game)
+  game.move(answer_of(game)[0].spot, at("A7"))
+  expect game.give_up()
+  expect game.yard == Game(:own_garden).yard
+}

@@ -9,12 +9,14 @@ pub table Refusal | words: Str {
   is_hole         | "That's a hole. Plant a tree in it, or rake it over first."
   is_occupied     | "There's something there already."
   is_clear        | "There's nothing there to clear."
+  nothing_to_move | "There's nothing there to pick up."
   is_his          | "That belongs to Mungo."
   bone_below      | "There's a bone under there, and only Mungo may move it."
   not_yours       | "That isn't yours to move."
   was_there       | "That was there before the challenge, so it stays put."
   old_hole        | "That hole is from before the challenge, so it can't be planted or raked."
   kept_for_tree   | "That spot is kept for a tree."
+  needs_new_tree  | "The last flag needs a new tree, so plant one there."
   none_left       | "You have no more of those. Pick up one that you've put down."
   job_finished    | "This garden is finished."
   out_of_days     | "There are no days left."
@@ -41,4 +43,13 @@ pub fn Tool.used_on(self, tile: Tile) -> Tile {
     (:rake, :lawn) => fail Refusal.is_clear
     (:rake, _) => :lawn
   }
+}
+
+// A thing that's moved needs what it would if it were new: lawn for a piece, and a hole for a tree.
+pub table refusal_to_move(thing: Tile, onto: Tile) -> Refusal? {
+  _           | :kennel or :mat          => :is_his
+  _           | :piece(_) or :tree(_, _) => :is_occupied
+  :piece(_)   | :hole                    => :is_hole
+  :tree(_, _) | :lawn                    => :needs_hole
+  _           | _                        => none
 }

@@ -239,6 +239,25 @@ pub fn Yard.work(edit self, tool: Tool, spot: Spot) {
   @garden[spot] = tool.used_on(@garden[spot])
 }
 
+// Returns the piece or the tree on a spot, or fails with why there's none to pick up.
+pub fn Yard.movable_at(self, spot: Spot) -> Tile {
+  if @bone_under(spot) is not none { fail Refusal.bone_below }
+  match @garden[spot] {
+    :kennel | :mat => fail Refusal.is_his
+    :lawn | :hole => fail Refusal.nothing_to_move
+    :piece(_) | :tree(_, _) => @garden[spot]
+  }
+}
+
+// The gardener takes a piece or a tree to another spot, and leaves lawn behind.
+pub fn Yard.move(edit self, from: Spot, to: Spot) {
+  thing = @movable_at(from)
+  if @bone_under(to) is not none { fail Refusal.bone_below }
+  if tools.refusal_to_move(thing, @garden[to]) is some(refusal) { fail refusal }
+  @garden[to] = thing
+  @garden[from] = :lawn
+}
+
 // Takes away each piece that stands where `first` had lawn.
 pub fn Yard.clear_pieces_since(edit self, first: Garden) {
   claim identical(self, Yard { ..old self, garden: @garden })

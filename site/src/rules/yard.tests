@@ -97,3 +97,30 @@ test "the rake fills a hole, and clears a tree without leaving one" {
   expect yard.garden[at("D2")] == :lawn
   expect yard.work(:rake, at("D2")) fails Refusal.is_clear
 }
+
+test "a piece is moved to free lawn, and nowhere else" {
+  var yard = yard_of(twin_corners)
+  _ = yard.dig()
+  expect yard.move(at("D3"), at("D2")) fails Refusal.is_hole
+  expect yard.move(at("D3"), at("H3")) fails Refusal.bone_below
+  expect yard.move(at("D3"), at(each("A1", "A2"))) fails Refusal.is_his
+  expect yard.move(at("D3"), at(each("D3", "H4", "F2"))) fails Refusal.is_occupied
+  yard.move(at("D3"), at("K7"))
+  expect ["D3", "K7"].map(name => yard.garden[at(name)]) == [:lawn, :piece(:pot)]
+}
+
+test "a tree is moved only to a hole, and keeps its species and its age" {
+  var yard = yard_of("K @ . . o o 1")
+  yard.work(:sapling(:maple), at("E1"))
+  yard.grow_trees()
+  expect yard.move(at("E1"), at("D1")) fails Refusal.needs_hole
+  yard.move(at("E1"), at("F1"))
+  expect ["E1", "F1"].map(name => yard.garden[at(name)]) == [:lawn, :tree(:maple, 1)]
+}
+
+test "lawn, a hole, a bone, the kennel and the mat can't be moved" {
+  var yard = yard_of("K @ . . o o 1")
+  expect yard.move(at(each("C1", "E1")), at(each("D1", "F1"))) fails Refusal.nothing_to_move
+  expect yard.move(at("G1"), at("D1")) fails Refusal.bone_below
+  expect yard.move(at(each("A1", "B1")), at("D1")) fails Refusal.is_his
+}
