@@ -24,6 +24,7 @@ claim before playback.start(outing) {
 claim before play.move_on_to(next) {
   next.name != :own_garden
     or Game.work returned _
+    or Game.move returned _
     or Game.let_out returned _
     or Game.set_challenge returned true
     or Game.give_up returned true
@@ -34,10 +35,12 @@ claim before play.move_on_to(next) {
 // and outings on copies of the yard.
 claim never uses Game.let_out except [play.let_out]
 claim never uses Game.work except [play.use_tool, play.try_tool]
+claim never uses Game.move except [play.use_tool, play.try_tool]
 claim never uses Game.set_challenge except [play.set_challenge]
 claim never uses Game.give_up except [play.give_up]
 claim never uses Yard.dig except [Game.let_out, Game.set_challenge]
 claim never uses Yard.work except [Game.work, Game.set_challenge]
+claim never uses Yard.move except [Game.move]
 claim never uses Storage.set except [play.save]
 claim never uses Storage.set_if_unchanged except [play.save]
 
@@ -50,6 +53,7 @@ fn obey(shortcut: Shortcut) {
     :let_out => play.let_out()
     :skip => playback.skip_to_end()
     :next_tool => play.pick_next()
+    :let_go => play.let_go()
     :undo => play.step_back()
     :gardens => @shows_gallery = true
     :help => @shows_help = true

@@ -16,7 +16,7 @@ test "a pot is put down, drawn, counted and picked up again" {
   click_spot(tab, "E4")
   wait(1s)
   expect color_of(tab, "E4", down: 10.0) == terracotta
-  expect tab.texts(css(".tool")) == ["Pot 0 left", "Apple tree", "Rake"]
+  expect tab.texts(css(".tool")) == ["Pot 0 left", "Apple tree", "Rake", "Move"]
   click_spot(tab, "E4")
   expect color_of(tab, "E4", down: 10.0) != terracotta
   expect tab.texts(css(".tool small")) == ["1 left"]
@@ -63,6 +63,8 @@ test "the first job can be done by keys alone" {
   expect tab.is_visible("0 of 1 planted")
   tab.press("t")
   expect tab.texts(css(".tool[aria-pressed=true]")) == ["Rake"]
+  tab.press("t")
+  expect tab.texts(css(".tool[aria-pressed=true]")) == ["Move"]
   tab.press("t")
   expect tab.texts(css(".tool[aria-pressed=true]")) == ["Pot 0 left"]
 }

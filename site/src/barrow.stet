@@ -36,5 +36,6 @@ fn draw_icon(canvas: HTMLCanvasElement, tool: Tool) {
     :piece(piece) => at(pen, middle, () => grounds.draw_tile(pen, :piece(piece)), scale: 1.15)
     :sapling(species) => at(pen, middle, () => grounds.draw_tile(pen, :tree(species, grown_age)))
     :rake => at(pen, middle, () => props.rake(pen), turn: 0.6)
+    :move => at(pen, middle, () => props.arrows(pen))
   }
 }

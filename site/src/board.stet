@@ -79,6 +79,7 @@ fn press_key(event: KeyEvent) {
 fn caption() -> Text {
   if playback.is_playing { return "Mungo is out, so the garden will have to wait." }
   if play.refusal is some(refusal) { return wording.explain(refusal, play.game, play.can_undo) }
+  if play.in_hand is some(from) { return wording.describe_move(play.game, from, play.cursor) }
   spot = play.cursor else return "Pick a tool, and then a spot in the garden."
   wording.describe_spot(play.game, spot)
 }

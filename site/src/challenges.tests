@@ -1,6 +1,7 @@
 import test_tabs { BrowserTab, css }
 import ./helpers {
-  caption, click_spot, color_of, hover_spot, open_garden, open_page, play_a_day, use_tool,
+  at_spot, caption, click_spot, color_of, open_garden, open_own_garden, open_page, play_a_day,
+  use_tool,
 }
 import ./rules/garden { Piece }
 
@@ -9,18 +10,6 @@ with test_tabs
 const flag_orange = "#ff7a33"
 const glow = "#f3e47e"
 const second_clue = "#2563b0"
-
-fn open_own_garden() -> BrowserTab {
-  tab = open_page()
-  open_garden(tab, "Your Own Garden")
-  tab
-}
-
-fn at_spot(tab: BrowserTab, name: Str) -> Text {
-  tab.hover(css("h1"))
-  hover_spot(tab, name)
-  caption(tab).cut('.').0
-}
 
 // These are the spots that the card asks for.
 fn flags(tab: BrowserTab) -> List<Text> {
@@ -77,7 +66,7 @@ test "a challenge is set, won by its hints, and reopened by Undo" {
   expect tally(tab) == "Challenges: 1 win, 1 gold"
   expect ["F6", "F7", "E5"].map(name => at_spot(tab, name))
     == ["F6: a young cherry tree", "F7: lawn", "E5: lawn"]
-  expect tab.count(css(".tool")) == 12 and tab.count(css(".tool small")) == 0
+  expect tab.count(css(".tool")) == 13 and tab.count(css(".tool small")) == 0
 
   // The pond isn't in the barrow, so Undo has to put that tool down.
   use_tool(tab, "Pond", "")

@@ -51,3 +51,15 @@ pub fn open_garden(tab: BrowserTab, title: Str) {
   tab.click("Gardens")
   tab.click(css(".choice", showing: title))
 }
+
+pub fn open_own_garden() -> BrowserTab {
+  tab = open_page()
+  open_garden(tab, "Your Own Garden")
+  tab
+}
+
+pub fn at_spot(tab: BrowserTab, name: Str) -> Text {
+  tab.hover(css("h1"))
+  hover_spot(tab, name)
+  caption(tab).cut('.').0
+}

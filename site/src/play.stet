@@ -28,6 +28,9 @@ pub var cursor: Spot? = none
 pub var refusal: Refusal? = none
 pub var shows_matches = true
 
+// This is the spot of the thing that Move has picked up. It stands there until it's put down.
+pub var in_hand: Spot? = none
+
 var picked_tool: Tool? = none
 var shows_preview = true
 var game_with_no_challenge: Game? = none
@@ -48,6 +51,10 @@ pub live preview: Game? = try_tool()
 tested claim @game.tools().has(@tool)
 tested claim @saved.has_failed or @progress.game_in(@game.name) == @game
 tested claim not playback.is_playing or is_morning_after_outing()
+tested claim if @in_hand is some(spot) {
+  is_movable = (@game.movable_at(spot) != :lawn) catch _ { false }
+  is_movable and @tool == :move and not playback.is_playing
+}
 
 fn is_morning_after_outing() -> Bool {
   day = playback.latest else return false
@@ -69,11 +76,16 @@ fn try_tool() -> Game? {
   spot = try @cursor
   if not @shows_preview or playback.is_playing { return none }
   var trial = @game
-  trial.work(@tool, spot) catch _ { return none }
+  apply_tool(edit trial, spot) catch _ { return none }
   if trial.yard.garden[spot] == :lawn { none } else { trial }
 }
 
+fn apply_tool(edit changed: Game, spot: Spot) {
+  if @in_hand is some(from) { changed.move(from, spot) } else { changed.work(@tool, spot) }
+}
+
 pub fn pick(chosen: Tool) {
+  if chosen != @tool { let_go() }
   @picked_tool = chosen
   @refusal = none
 }
@@ -104,13 +116,31 @@ pub fn use_tool() {
   spot = @cursor else return
   if playback.is_playing { return }
   @shows_preview = false
+  if @in_hand == spot { return let_go() }
+  if @tool == :move and @in_hand is none { return pick_up(spot) }
   var next = @game
-  next.work(@tool, spot) catch why {
+  apply_tool(edit next, spot) catch why {
     @refusal = why
     return
   }
 
   move_on_to(next)
+}
+
+fn pick_up(spot: Spot) {
+  _ = @game.movable_at(spot) catch why {
+    @refusal = why
+    return
+  }
+
+  @in_hand = spot
+  @refusal = none
+}
+
+// Leaves what's in hand where it was, and forgets any refusal.
+pub fn let_go() {
+  @in_hand = none
+  @refusal = none
 }
 
 pub fn let_out() {
@@ -165,7 +195,7 @@ pub fn step_back() {
 
   // Stepping back into a challenge takes some tools off offer.
   if not @game.tools().has(@tool) { @picked_tool = none }
-  @refusal = none
+  let_go()
   save()
 }
 
@@ -193,7 +223,7 @@ fn move_on_to(take next: Game) {
 
   @history.record(@game)
   @game = next
-  @refusal = none
+  let_go()
   save()
 }
 
@@ -201,7 +231,7 @@ fn move_on_to(take next: Game) {
 fn take_up(other: Game) {
   @game = other
   @history.clear()
-  @refusal = none
+  let_go()
   forget_the_day()
 }
 

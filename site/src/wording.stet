@@ -23,13 +23,26 @@ fn tile_words(tile: Tile) -> Text {
 }
 
 pub fn describe_spot(game: Game, spot: Spot) -> Text {
+  var text = name_spot(game, spot)
+  if game.yard.garden[spot] == :lawn { text.add(" {describe_appeal(game.yard.appeal_of(spot))}") }
+  text
+}
+
+pub fn describe_move(game: Game, from: Spot, cursor: Spot?) -> Text {
+  held = "In hand: {tile_words(game.yard.garden[from])} from {grid.name_of(from)}."
+  if cursor is some(to) and to != from {
+    "{held} {name_spot(game, to)}"
+  } else {
+    "{held} Choose where it goes."
+  }
+}
+
+fn name_spot(game: Game, spot: Spot) -> Text {
   tile = game.yard.garden[spot]
   var text = "{grid.name_of(spot)}: {tile_words(tile)}"
   if game.yard.bone_under(spot) is not none { text.add(" over a bone") }
   if game.flags().has(spot) and not tile.is_tree() { text.add(" with a flag") }
-  text.add(".")
-  if tile == :lawn { text.add(" {describe_appeal(game.yard.appeal_of(spot))}") }
-  text
+  "{text}."
 }
 
 fn describe_appeal(appeal: Appeal) -> Text {

@@ -67,6 +67,15 @@ pub fn rake(pen: Pen) {
   line(pen, "#7b858c", 4.5, "M-20 34 V20 H20 V34 M-10 20 V34 M0 20 V34 M10 20 V34")
 }
 
+// The sign for moving points four ways.
+pub fn arrows(pen: Pen) {
+  inked_shape(
+    pen,
+    "#f7c843",
+    "M0 -38 l15 16 h-9 v16 h16 v-9 l16 15 l-16 15 v-9 h-16 v16 h9 l-15 16 l-15 -16 h9 v-16 h-16 v9 l-16 -15 l16 -15 v9 h16 v-16 h-9 Z",
+  )
+}
+
 pub fn paw_print(pen: Pen) {
   oval(pen, "#6f9448", -5.0, 0.0, 10.0, 11.0)
   for (x, y) in [(5.0, -15.0), (13.0, -6.0), (13.0, 6.0), (5.0, 15.0)] {

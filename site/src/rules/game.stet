@@ -213,6 +213,7 @@ pub fn Game.tools(self) -> List<Tool> {
   }
 
   tools.push(:rake)
+  tools.push(:move)
   tools
 }
 

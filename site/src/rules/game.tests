@@ -27,7 +27,7 @@ test "a job that runs out of days can't go on" {
 
 test "the barrow runs out, and a piece that's picked up goes back in it" {
   var game = Game(:behind_the_pot)
-  expect game.tools() == [pot, :sapling(:apple), :rake]
+  expect game.tools() == [pot, :sapling(:apple), :rake, :move]
   expect game.work(:piece(:gnome), at("D2")) fails Refusal.none_left
   game.work(pot, at("D2"))
   expect game.work(pot, at("E4")) fails Refusal.none_left
@@ -43,7 +43,7 @@ test "a neighbor's own pieces and flags are left alone" {
 
 test "your own garden has every tool, and no limits" {
   var game = Game(:own_garden)
-  expect game.tools().size == 12 and game.left_in_barrow(:pot) is none
+  expect game.tools().size == 13 and game.left_in_barrow(:pot) is none
   game.work(:rake, at("A1"))
   for _ in 0..40 { expect game.let_out() is not none }
   expect game.yard.bones.size == 3
@@ -127,7 +127,7 @@ test "a challenge has one day, and giving up keeps that day's holes and bones" {
   expect game.standing() == :out_of_days and game.let_out() is none
   expect game.give_up()
   expect game.yard == free.yard and game.days_gone == 1 and game.tally == Tally {}
-  expect game.flags().is_empty() and game.tools().size == 12
+  expect game.flags().is_empty() and game.tools().size == 13
 }
 
 test "a job has no challenge to set or give up, and one challenge can't replace another" {

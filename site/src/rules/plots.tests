@@ -64,5 +64,5 @@ test "gold allows no more pieces than its answer takes, and the tools on offer a
     expect game.tools().has(:piece(piece)) == job.barrow.has(piece)
   }
 
-  expect game.tools().filter(tool => tool is not :piece(_)) == [:sapling(job.species), :rake]
+  expect game.tools().filter(tool => tool is not :piece(_)) == [:sapling(job.species), :rake, :move]
 }

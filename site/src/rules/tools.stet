@@ -1,8 +1,9 @@
 // What the gardener can do to a spot.
 import ./garden { Piece, Species, Tile }
 
-// The rake clears things away and fills holes. There's no tool that digs.
-pub type Tool = piece(Piece) | sapling(Species) | rake
+// The rake clears things away and fills holes. There's no tool that digs. Move alone takes two
+// spots, so its work is done by `Game.move`.
+pub type Tool = piece(Piece) | sapling(Species) | rake | move
 
 pub table Refusal | words: Str {
   needs_hole      | "A tree can only go in a hole that Mungo has dug."
@@ -10,6 +11,7 @@ pub table Refusal | words: Str {
   is_occupied     | "There's something there already."
   is_clear        | "There's nothing there to clear."
   nothing_to_move | "There's nothing there to pick up."
+  needs_two_spots | "A move needs a second spot."
   is_his          | "That belongs to Mungo."
   bone_below      | "There's a bone under there, and only Mungo may move it."
   not_yours       | "That isn't yours to move."
@@ -27,6 +29,7 @@ pub fn Tool.label(self) -> Str {
     :piece(piece) => piece.label
     :sapling(species) => species.label
     :rake => "Rake"
+    :move => "Move"
   }
 }
 
@@ -42,6 +45,7 @@ pub fn Tool.used_on(self, tile: Tile) -> Tile {
     (:piece(_), _) => fail Refusal.is_occupied
     (:rake, :lawn) => fail Refusal.is_clear
     (:rake, _) => :lawn
+    (:move, _) => fail Refusal.needs_two_spots
   }
 }
 

@@ -1,0 +1,189 @@
+// These use the Move tool. Its picture is read back in board.tests.
+import test_tabs { BrowserTab, css }
+import ./helpers {
+  at_spot, caption, click_spot, hover_spot, open_garden, open_own_garden, open_page, pixel_of,
+  play_a_day, use_tool,
+}
+
+with test_tabs
+
+fn at_spots(tab: BrowserTab, names: Str) -> List<Text> {
+  names.words().list().map(name => at_spot(tab, name))
+}
+
+fn saved_text(tab: BrowserTab) -> Text {
+  tab.stored(:local, "terrier") else panic("nothing was saved")
+}
+
+test "a moved pot takes no day and changes no memory, and so he's fooled by it" {
+  set_time_limit(120s)
+  tab = open_own_garden()
+  use_tool(tab, "Move", "C5 D4")
+  expect at_spots(tab, "C5 D4") == ["C5: lawn", "D4: a pot"] and tab.is_visible("Day 1")
+  expect tab.texts(css(".clues li")) == ["1 just behind a pot", "2 two steps from a rose"]
+  play_a_day(tab)
+  expect tab.texts(css(".diary li")) == [
+    "D3: nothing there (2 of 2 clues, 3 steps)",
+    "C2: nothing there (1 of 2 clues, 2 steps)",
+    "A2: nothing there (1 of 2 clues, 2 steps)",
+    "A4: nothing there (1 of 2 clues, 2 steps)",
+  ]
+}
+
+test "a grown tree is moved to a hole, and one Undo leaves the garden exactly as it was" {
+  set_time_limit(120s)
+  tab = open_own_garden()
+  play_a_day(tab)
+  before = saved_text(tab)
+  use_tool(tab, "Move", "K1 D6")
+  expect caption(tab) == "A tree can only go in a hole that Mungo has dug."
+  click_spot(tab, "C4")
+  expect at_spots(tab, "C4 K1") == ["C4: a grown apple tree", "K1: lawn"]
+  expect tab.texts(css(".facts li")) == ["Day 2", "1 tree", "3 bones"]
+  expect tab.is_visible("You have 1 grown tree. With 2, Mungo will notice 3 landmarks.")
+  expect saved_text(tab) != before
+  tab.click("Undo")
+  expect at_spots(tab, "C4 K1") == ["C4: a hole", "K1: a grown apple tree"]
+  expect saved_text(tab) == before
+}
+
+test "a young tree's move is saved, and it's grown on the same day as if it had stayed" {
+  set_time_limit(120s)
+  tab = open_own_garden()
+  play_a_day(tab)
+  use_tool(tab, "Cherry tree", "C4")
+  play_a_day(tab)
+  use_tool(tab, "Move", "C4 J3")
+  tab.reload()
+  expect at_spots(tab, "C4 J3") == ["C4: lawn", "J3: a young cherry tree"]
+  play_a_day(tab)
+  expect at_spot(tab, "J3") == "J3: a young cherry tree"
+  play_a_day(tab)
+  expect at_spot(tab, "J3") == "J3: a grown cherry tree"
+}
+
+test "a job's only pot is moved with none left, and still counts as one piece" {
+  set_time_limit(120s)
+  tab = open_page()
+  use_tool(tab, "Pot", "G6")
+  use_tool(tab, "Move", "I6")
+  expect caption(tab) == "That isn't yours to move."
+  use_tool(tab, "Move", "G6 E4")
+  expect tab.texts(css(".tool small")) == ["0 left"] and at_spot(tab, "G6") == "G6: lawn"
+  play_a_day(tab)
+  click_spot(tab, "E3")
+  expect tab.is_visible("A gold rosette! You fooled him with 1 piece.")
+}
+
+test "a refusal says why and changes nothing, and what's in hand stays in hand" {
+  set_time_limit(120s)
+  tab = open_own_garden()
+  before = saved_text(tab)
+  use_tool(tab, "Move", "D6")
+  expect caption(tab) == "There's nothing there to pick up."
+  click_spot(tab, "F1")
+  expect caption(tab) == "That belongs to Mungo."
+  click_spot(tab, "K3")
+  expect caption(tab) == "In hand: a gnome from K3. Choose where it goes."
+  click_spot(tab, "B3")
+  expect caption(tab) == "There's something there already."
+  expect saved_text(tab) == before and tab.is_disabled("Undo")
+  hover_spot(tab, "A7")
+  expect caption(tab) == "In hand: a gnome from K3. A7: lawn."
+  click_spot(tab, "A7")
+  expect at_spots(tab, "K3 B3 A7") == ["K3: lawn", "B3: a rose", "A7: a gnome"]
+}
+
+test "a move is made by keys alone, and letting him out lets go of what's in hand" {
+  set_time_limit(120s)
+  tab = open_own_garden()
+  tab.focus(css("#garden"))
+  for _ in 0..12 { tab.press("t") }
+  for key in "right down down down down enter down enter".words() { tab.press(key) }
+  expect caption(tab) == "G7: lavender."
+  tab.press("enter")
+  expect caption(tab) == "In hand: lavender from G7. Choose where it goes."
+  for key in ["m", "enter", "s"] { tab.press(key) }
+  expect caption(tab) == "G7: lavender." and at_spot(tab, "G6") == "G6: lawn"
+}
+
+test "a move is made by two taps" {
+  set_time_limit(120s)
+  tab = open_own_garden()
+  tab.resize(360, 740)
+  tab.tap(css(".tool", showing: "Move"))
+  for (name, words) in [
+    ("C5", "In hand: a pot from C5. Choose where it goes."),
+    ("D4", "D4: a pot."),
+  ] {
+    (x, y) = pixel_of(tab, name)
+    tab.finger_down(css("#garden"), x, y)
+    tab.finger_up()
+    expect caption(tab) == words
+  }
+}
+
+fn is_pot_in_hand(tab: BrowserTab) -> Bool { caption(tab).starts_with("In hand: a pot from C5.") }
+
+type Interruption =
+  | own_spot
+  | escape
+  | another_tool
+  | reload
+  | another_garden
+  | undo
+  | challenge
+  | start_over
+  | another_tab
+
+test "what's in hand is let go of where it was" {
+  set_time_limit(240s)
+  tab = open_own_garden()
+  use_tool(tab, "Hedge", "A7")
+  use_tool(tab, "Move", "C5")
+  expect is_pot_in_hand(tab)
+  match each(Interruption.all) {
+    :own_spot => click_spot(tab, "C5")
+    :escape => tab.press_in("Help", "escape")
+    :another_tool => use_tool(tab, "Rake", "")
+    :reload => tab.reload()
+    :another_garden => for title in ["Two Bones", "Your Own Garden"] { open_garden(tab, title) }
+    :undo => tab.click("Undo")
+    :challenge => tab.click("Set me a challenge")
+    :start_over => for label in ["Start over", "Clear my garden"] { tab.click(label) }
+    :another_tab => use_tool(open_page(), "Hedge", "B7")
+  }
+
+  expect not is_pot_in_hand(tab)
+  use_tool(tab, "Move", "D4")
+  expect caption(tab) == "There's nothing there to pick up." and at_spot(tab, "C5") == "C5: a pot"
+}
+
+test "what changes nothing in this garden leaves the thing in hand" {
+  set_time_limit(120s)
+  tab = open_own_garden()
+  use_tool(tab, "Move", "C5")
+  use_tool(tab, "Move", "")
+  tab.press("ctrl+z")
+  tab.click("Help")
+  tab.press("escape")
+  open_garden(tab, "Your Own Garden")
+  other = open_page()
+  open_garden(other, "Behind the Pot")
+  click_spot(other, "E4")
+  expect is_pot_in_hand(tab)
+}
+
+test "when two tabs hold the same pot, only the first to put it down moves it" {
+  set_time_limit(120s)
+  first = open_own_garden()
+  second = open_page()
+  for tab in [first, second] { use_tool(tab, "Move", "C5") }
+  click_spot(first, "D4")
+
+  // Following another tab puts the tool down too.
+  use_tool(second, "Move", "A7")
+  for tab in [first, second] {
+    expect at_spots(tab, "C5 D4 A7") == ["C5: lawn", "D4: a pot", "A7: lawn"]
+  }
+}
