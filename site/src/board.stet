@@ -22,6 +22,7 @@ live scene = Scene {
   flags: play.game.flags(),
   cursor: if playback.is_playing { none } else { play.cursor },
   preview: play.preview?.yard,
+  in_hand: play.in_hand,
   is_finished: play.game.standing() == :finished,
 }
 

@@ -1,6 +1,8 @@
 // These read back the parts of the picture that a player plans by.
-import test_tabs { wait }
-import ./helpers { color_of, hover_spot, open_garden, open_page, use_tool }
+import test_tabs { BrowserTab, wait }
+import ./helpers {
+  at_spot, color_of, hover_spot, open_garden, open_own_garden, open_page, play_a_day, use_tool,
+}
 
 with test_tabs
 
@@ -9,7 +11,9 @@ const dark_lawn = "#91c261"
 const flag_orange = "#ff7a33"
 const gnome_hat = "#dc3b34"
 const glow = "#f3e47e"
+const first_clue = "#b8480f"
 const second_clue = "#2563b0"
+const move_yellow = "#f7c843"
 const tick_green = "#2f8a3c"
 const cross_red = "#c9362c"
 
@@ -123,4 +127,50 @@ test "the bubble draws two steps and three steps round a corner" {
     expect color_of(tab, "A1", across: bone + 15.0, down: -97.0) == "#b5d98a"
     expect color_of(tab, "A1", across: landmark, down: -109.5) != bone_white
   }
+}
+
+// These are just above the numbers of two badges side by side, and of one by itself.
+fn badges_at(tab: BrowserTab, name: Str) -> List<Int> {
+  colors = [-8.5, 0.0, 8.5].map(across => color_of(tab, name, across: across, down: 17.0))
+  [1, 2].filter(number => colors.has([first_clue, second_clue][number - 1]))
+}
+
+test "a pot in hand is framed, and shown at the cursor with its badges, until Escape" {
+  set_time_limit(120s)
+  tab = open_own_garden()
+  tab.set_reduced_motion(true)
+  empty_lawn = color_of(tab, "D4", down: 10.0)
+  use_tool(tab, "Move", "C5")
+  expect color_of(tab, "C5", across: -37.0) == move_yellow and badges_at(tab, "C4") == [1, 2]
+  hover_spot(tab, "D4")
+  expect color_of(tab, "D4", down: 10.0) != empty_lawn
+  expect badges_at(tab, "D3") == [1, 2] and badges_at(tab, "C4") == [2]
+
+  tab.press("escape")
+  expect color_of(tab, "C5", across: -37.0) != move_yellow
+  expect color_of(tab, "D4", down: 10.0) == empty_lawn
+  expect badges_at(tab, "D3") == [2] and badges_at(tab, "C4") == [1, 2]
+  expect at_spot(tab, "C5") == "C5: a pot" and tab.is_disabled("Undo")
+}
+
+test "a tree in hand is shown over a hole, and not over lawn" {
+  set_time_limit(120s)
+  tab = open_own_garden()
+  tab.set_reduced_motion(true)
+  play_a_day(tab)
+  use_tool(tab, "Move", "K1")
+  for (name, can_go) in [("C4", true), ("E6", false)] {
+    before = color_of(tab, name, down: -15.0)
+    hover_spot(tab, name)
+    expect (color_of(tab, name, down: -15.0) != before) == can_go
+  }
+}
+
+test "the ring round a landmark goes with it to where it would be moved" {
+  set_time_limit(120s)
+  tab = open_own_garden()
+  use_tool(tab, "Move", "B3")
+  expect color_of(tab, "E4", across: 18.0, down: -33.0) != second_clue
+  hover_spot(tab, "E4")
+  expect color_of(tab, "E4", across: 18.0, down: -33.0) == second_clue
 }

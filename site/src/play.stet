@@ -51,6 +51,7 @@ pub live preview: Game? = try_tool()
 tested claim @game.tools().has(@tool)
 tested claim @saved.has_failed or @progress.game_in(@game.name) == @game
 tested claim not playback.is_playing or is_morning_after_outing()
+
 tested claim if @in_hand is some(spot) {
   is_movable = (@game.movable_at(spot) != :lawn) catch _ { false }
   is_movable and @tool == :move and not playback.is_playing

@@ -3,7 +3,8 @@ import browser
 import ../rules/grid { Spot }
 import ../rules/walking { Distances }
 import ../rules/yard { Yard }
-import ./brush { Pen, at, block, cream, line, words }
+import ./brush { Pen, at, block, cream, ink, line, words }
+import ./props
 import ./stage { Point, center_of }
 
 // A clue has the same number and color on the lawn, in his bubble and in the list beside it.
@@ -73,6 +74,18 @@ pub fn badge(pen: Pen, index: Int, width: F64, height: F64, text_size: Int) {
   block(pen, cream, x - rim, y - 1.2, width + 2.0 * rim, height + 2.4, corner: corner + rim)
   block(pen, clue_color(index), x, y, width, height, corner: corner)
   words(pen, cream, "{index + 1}", 0.0, F64(text_size) * 0.05, text_size)
+}
+
+// The thing in hand has a frame round it, with the Move tool's sign on one corner. Like the
+// badges, it's bolder on a small screen.
+pub fn draw_in_hand(pen: Pen, spot: Spot, text_size: Int) {
+  frame = "M-37 -32 H37 V32 H-37 Z"
+  thickness = 4.0 + extra_height(text_size) / 5.0
+  at(pen, center_of(spot), () => {
+    line(pen, ink, thickness * 1.7, frame)
+    line(pen, props.move_yellow, thickness, frame)
+    at(pen, Point { x: 33.0, y: -30.0 }, () => props.arrows(pen), scale: thickness / 10.0)
+  })
 }
 
 // Joins a spot to each landmark that reminds him of his bone there.

@@ -3,6 +3,8 @@ import browser
 import ./brush { Pen, at, cream, dot, inked_shape, line, oval, shadow, shape }
 import ./stage { Point }
 
+pub const move_yellow = "#f7c843"
+
 pub fn bone(pen: Pen) {
   inked_shape(
     pen,
@@ -71,7 +73,7 @@ pub fn rake(pen: Pen) {
 pub fn arrows(pen: Pen) {
   inked_shape(
     pen,
-    "#f7c843",
+    move_yellow,
     "M0 -38 l15 16 h-9 v16 h16 v-9 l16 15 l-16 15 v-9 h-16 v16 h9 l-15 16 l-15 -16 h9 v-16 h-16 v9 l-16 -15 l16 -15 v9 h16 v-16 h-9 Z",
   )
 }

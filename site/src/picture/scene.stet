@@ -20,6 +20,7 @@ pub data Scene {
   likenesses: List<Likeness> = [],
   cursor: Spot? = none,
   preview: Yard? = none,
+  in_hand: Spot? = none,
   is_finished: Bool = false,
 }
 
@@ -28,6 +29,7 @@ pub fn Scene.draw(self, pen: Pen, dog: Stance, growth: Growth, seconds: F64, tex
   @draw_garden(pen, dog, growth, seconds, text_size: text_size)
   animals.draw(pen, @yard.garden, growth, seconds)
   scenery.labels(pen, text_size)
+  if @in_hand is some(spot) { marks.draw_in_hand(pen, spot, text_size) }
   for likeness in @likenesses {
     if likeness.spot != dog.spot() { likeness.draw_badges(pen, text_size) }
   }
@@ -58,7 +60,9 @@ pub fn Scene.draw_garden(
     at(pen, dog.position, () => props.hole(pen), scale: dog.progress)
   }
 
-  if @explained_spot(dog) is some(spot) { marks.draw_threads(pen, @yard, spot) }
+  // A move can take a landmark away, and then no thread should lead to where it was.
+  threaded = if @in_hand is none { @yard } else { @preview else @yard }
+  if @explained_spot(dog) is some(spot) { marks.draw_threads(pen, threaded, spot) }
 
   // The dog goes in front of his own row, and behind the next.
   end_of_his_row = grid.spot_at(grid.columns - 1, grid.row_of(dog.spot()))
@@ -86,6 +90,9 @@ fn Scene.draw_upright(self, pen: Pen, spot: Spot, size: F64, seconds: F64) {
 
 fn Scene.draw_cursor(self, pen: Pen, spot: Spot) {
   line(pen, cream, 3.0, "M-37 -20 V-32 H-25 M25 -32 H37 V-20 M37 20 V32 H25 M-25 32 H-37 V20")
-  preview = @preview else return
-  at(pen, Point {}, () => grounds.draw_tile(pen, preview.garden[spot]), scale: 0.9, opacity: 0.6)
+  tile = @preview?.garden[spot] else return
+
+  // A tree that's being moved is shown at its own size.
+  scale = if @in_hand is none { 0.9 } else { min(growth.full_size(tile), 0.9) }
+  at(pen, Point {}, () => grounds.draw_tile(pen, tile), scale: scale, opacity: 0.6)
 }
