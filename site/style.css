@@ -11,13 +11,18 @@ html, body { background: light-dark(#f7f1e1, #1d211a); }
 
 /* The garden is as large as it can be while its tools still fit in the window. */
 main {
+  --garden-width: max(34rem, calc((100dvh - 12.5rem) * 960 / 690));
+  --tools-width: 0rem;
   display: grid;
-  grid-template-columns: minmax(0, max(34rem, calc((100dvh - 12.5rem) * 960 / 690))) 21rem;
+  grid-template-columns: minmax(0, max(var(--garden-width), var(--tools-width))) 21rem;
   justify-content: center;
   align-items: start;
   gap: 0.6rem 1.25rem;
   padding: 0.6rem 1rem;
 }
+
+/* In a short window, a row of all thirteen tools is wider than the garden. */
+main.own-garden { --tools-width: 50.5rem; }
 
 main > header {
   grid-column: 1 / -1;
@@ -34,7 +39,8 @@ h1 { margin: 0 auto 0 0; font-size: 1.7rem; }
 
 #garden {
   display: block;
-  width: 100%;
+  width: min(100%, var(--garden-width));
+  margin-inline: auto;
   aspect-ratio: 960 / 690;
   border-radius: 14px;
   box-shadow: 0 3px 14px rgb(50 60 20 / 0.25);
@@ -73,6 +79,7 @@ dialog.help { width: min(38rem, 94vw); max-width: none; }
 
 @media (max-width: 52rem) {
   main { grid-template-columns: minmax(0, 1fr); padding-inline: 0.375rem; }
+  #garden { width: 100%; }
   h1 { padding-left: 0.4rem; font-size: 1.4rem; }
   .actions button { padding-inline: 0.45rem; }
 

@@ -61,7 +61,7 @@ fn obey(shortcut: Shortcut) {
 }
 
 view Page() {
-  <main on.keydown={if @listener.press(event, help.commands) is some(shortcut) { obey(shortcut) }}>
+  <main class.own-garden={play.game.name == :own_garden} on.keydown={if @listener.press(event, help.commands) is some(shortcut) { obey(shortcut) }}>
     <Header/>
     if play.has_lost_progress { <LossNotice/> }
     <div><Board/><Barrow/></div>

@@ -1,9 +1,14 @@
-.barrow { display: flex; flex-wrap: wrap; justify-content: center; gap: 0.3rem; }
+/* The columns are equal, so a tool on a short last row is no wider than the rest. */
+.barrow {
+  display: grid;
+  grid-template-columns: repeat(auto-fit, minmax(3.6rem, 1fr));
+  gap: 0.3rem;
+  max-width: calc(var(--tools) * 6.3rem - 0.3rem);
+  margin-inline: auto;
+}
 
 .tool {
   position: relative;
-  flex: 1 1 3.6rem;
-  max-width: 6rem;
   height: auto;
   display: grid;
   justify-items: center;

@@ -9,8 +9,10 @@ import ./rules/garden { grown_age }
 import ./rules/tools { Tool }
 
 pub view Barrow() {
-  <div class="barrow" role="group" aria-label="Tools">
-    for tool in play.game.tools() key tool.label() { <ToolButton tool={tool}/> }
+  offered = play.game.tools()
+
+  <div class="barrow" role="group" aria-label="Tools" style.--tools={offered.size}>
+    for tool in offered key tool.label() { <ToolButton tool={tool}/> }
   </div>
 }
 
