@@ -216,3 +216,9 @@ test "on a phone the tools are all the same size" {
     }
   }
 }
+
+test "Help explains the Move tool" {
+  tab = open_page()
+  tab.click("Help")
+  expect tab.is_visible("To move a piece or a tree,")
+}

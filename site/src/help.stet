@@ -44,9 +44,16 @@ pub view Help(on.close) {
       "Everything else is in his way, though he can still see the landmarks beyond it."
     </p>
     <p>
-      <b>"To pick a piece up, "</b>
+      <b>"To put a piece back in the barrow, "</b>
       "use its own tool on it, or the rake. A job's rosette goes by the most pieces that you had "
       "out on any one day."
+    </p>
+    <p>
+      <b>"To move a piece or a tree, "</b>
+      "pick Move, choose the thing, and then choose where it goes: lawn for a piece, or a hole for "
+      "a tree. Point at a spot first to see how the badges would change. A move takes no day and "
+      "nothing from the barrow, and a tree keeps its age, though the last flag needs a new tree. To "
+      "leave the thing where it was, choose its own spot again or press Escape."
     </p>
     <p>
       <b>"Your own garden sets challenges. "</b>
