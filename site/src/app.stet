@@ -53,7 +53,6 @@ fn obey(shortcut: Shortcut) {
     :let_out => play.let_out()
     :skip => playback.skip_to_end()
     :next_tool => play.pick_next()
-    :let_go => play.let_go()
     :undo => play.step_back()
     :gardens => @shows_gallery = true
     :help => @shows_help = true
@@ -61,7 +60,11 @@ fn obey(shortcut: Shortcut) {
 }
 
 view Page() {
-  <main class.own-garden={play.game.name == :own_garden} on.keydown={if @listener.press(event, help.commands) is some(shortcut) { obey(shortcut) }}>
+  <main
+    class.own-garden={play.game.name == :own_garden}
+    on.keydown={if @listener.press(event, help.commands) is some(shortcut) { obey(shortcut) }}
+    on.keydown.escape={play.let_go()}
+  >
     <Header/>
     if play.has_lost_progress { <LossNotice/> }
     <div><Board/><Barrow/></div>

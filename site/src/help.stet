@@ -4,13 +4,12 @@ import widgets/shortcuts { Command }
 import ./rules/garden { grown_age }
 import ./rules/outing { patience }
 
-pub type Shortcut = let_out | skip | next_tool | let_go | undo | gardens | help
+pub type Shortcut = let_out | skip | next_tool | undo | gardens | help
 
 pub const commands: List<Command<Shortcut>> = [
   Command { id: Shortcut.let_out, label: "Let Mungo out", keys: "m" },
   Command { id: Shortcut.skip, label: "Skip to morning", keys: "s" },
   Command { id: Shortcut.next_tool, label: "Next tool", keys: "t" },
-  Command { id: Shortcut.let_go, label: "Let go of what you're moving", keys: "escape" },
   Command { id: Shortcut.undo, label: "Undo", keys: "mod+z" },
   Command { id: Shortcut.gardens, label: "Choose a garden", keys: "g" },
   Command { id: Shortcut.help, label: "How to play", keys: "?" },
@@ -64,6 +63,8 @@ pub view Help(on.close) {
       "go, and the rest is yours to keep."
     </p>
     <shortcuts.Sheet commands={commands}/>
-    <p class="muted">"In the garden, the arrow keys move and Enter uses the tool."</p>
+    <p class="muted">
+      "In the garden, the arrow keys move, Enter uses the tool and Escape lets go."
+    </p>
   </dialog.Dialog>
 }

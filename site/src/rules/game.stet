@@ -321,6 +321,9 @@ fn Game.refusal_by_job(self, tool: Tool, spot: Spot) -> Refusal? {
 
 // Returns the piece or the tree on a spot, or fails with why it can't be picked up.
 pub fn Game.movable_at(self, spot: Spot) -> Tile {
+  claim succeeds == @can_pick_up(spot)
+  claim if succeeds { result == @yard.garden[spot] }
+
   thing = @yard.movable_at(spot)
 
   // A job lets you move just what it would let you rake away.
@@ -329,13 +332,55 @@ pub fn Game.movable_at(self, spot: Spot) -> Tile {
 }
 
 pub fn Game.move(edit self, from: Spot, to: Spot) {
+  claim succeeds == (old self).can_move(from, to)
+  claim if fails { identical(self, old self) }
+
+  // The thing goes where it was asked to, and leaves lawn behind. Nothing else changes.
+  spec was = (old @yard).garden
+  claim if succeeds {
+    @yard.garden == was.with_item_at(to, was[from]).with_item_at(from, :lawn)
+  }
+
+  claim identical(self, Game { ..old self, yard: @yard })
+  claim @yard.bones == (old @yard).bones
+
+  // No piece or tree is added or lost. A tree of another age would be another tile.
+  claim every kind: Tile {
+    if kind is :piece(_) | :tree(_, _) {
+      @yard.garden.count(tile => tile == kind) == was.count(tile => tile == kind)
+    }
+  }
+
+  claim every piece: Piece { @left_in_barrow(piece) == (old self).left_in_barrow(piece) }
+
+  // A win would grow trees or take pieces away, so no move is one.
+  claim @is_all_planted() == (old self).is_all_planted()
+
+  limits = @terms()
   thing = @movable_at(from)
-  if @refusal_to_move_by_job(thing, to) is some(refusal) { fail refusal }
+  if limits is some(terms) and @refusal_to_move(terms, thing, to) is some(refusal) { fail refusal }
   @yard.move(from, to)
 }
 
-fn Game.refusal_to_move_by_job(self, thing: Tile, to: Spot) -> Refusal? {
-  terms = try @terms()
+pub spec fn Game.can_pick_up(self, spot: Spot) -> Bool {
+  @yard.garden[spot] is :piece(_) | :tree(_, _)
+    and @standing() is :laying_out | :ready_to_plant
+    and @was_lawn(spot)
+    and not @flags().has(spot)
+}
+
+// A flag takes only a tree, and only while some other flag is still without one.
+pub spec fn Game.can_move(self, from: Spot, to: Spot) -> Bool {
+  @can_pick_up(from)
+    and @yard.can_move(from, to)
+    and @was_lawn(to)
+    and if @flags().has(to) {
+      @yard.garden[from].is_tree()
+        and any flag in @flags() { flag != to and not @yard.garden[flag].is_tree() }
+    }
+}
+
+fn Game.refusal_to_move(self, terms: Terms, thing: Tile, to: Spot) -> Refusal? {
   if terms.garden[to] == :hole { return :old_hole }
   if not terms.flags.has(to) { return none }
   if not thing.is_tree() { return :kept_for_tree }

@@ -251,11 +251,27 @@ pub fn Yard.movable_at(self, spot: Spot) -> Tile {
 
 // The gardener takes a piece or a tree to another spot, and leaves lawn behind.
 pub fn Yard.move(edit self, from: Spot, to: Spot) {
+  claim identical(self, Yard { ..old self, garden: @garden })
+  claim if fails { identical(self, old self) }
+  claim succeeds == (old self).can_move(from, to)
+  claim if succeeds {
+    @garden == (old @garden).with_item_at(to, (old @garden)[from]).with_item_at(from, :lawn)
+  }
+
   thing = @movable_at(from)
   if @bone_under(to) is not none { fail Refusal.bone_below }
   if tools.refusal_to_move(thing, @garden[to]) is some(refusal) { fail refusal }
   @garden[to] = thing
   @garden[from] = :lawn
+}
+
+// A piece goes on lawn that hides no bone, and a tree goes in a hole.
+pub spec fn Yard.can_move(self, from: Spot, to: Spot) -> Bool {
+  match @garden[from] {
+    :piece(_) => @garden[to] == :lawn and every bone in @bones { bone.place != :buried(to) }
+    :tree(_, _) => @garden[to] == :hole
+    else => false
+  }
 }
 
 // Takes away each piece that stands where `first` had lawn.
