@@ -222,3 +222,25 @@ test "Help explains the Move tool" {
   tab.click("Help")
   expect tab.is_visible("To move a piece or a tree,")
 }
+
+test "each Undo takes back one whole move, in a job or a challenge, whatever was let go between" {
+  set_time_limit(120s)
+  tab = open_page()
+  if each(false, true) {
+    open_garden(tab, "Your Own Garden")
+    tab.click("Set me a challenge")
+  }
+
+  use_tool(tab, "Pot", "A4")
+  var saves = List<Text>()
+  for spots in ["A4 A5", "A5 A5 A5 A6", "A6 B3 A4"] {
+    saves.push(saved_text(tab))
+    use_tool(tab, "Move", spots)
+    expect saves.last() != saved_text(tab)
+  }
+
+  for earlier in reverse saves {
+    tab.click("Undo")
+    expect saved_text(tab) == earlier
+  }
+}
