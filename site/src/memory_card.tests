@@ -64,7 +64,7 @@ test "a piece that was only held over a spot stops counting once Tab leaves the 
   tab.focus(css("#garden"))
   for key in "right right right down down".words() { tab.press(key) }
   expect color_of(tab, "E3", across: -25.0, down: -20.0) == glow
-  for _ in 0..4 { tab.press("tab") }
+  for _ in 0..5 { tab.press("tab") }
   expect tab.is_focused("Let Mungo out")
   expect color_of(tab, "E3", across: -25.0, down: -20.0) != glow
 }
