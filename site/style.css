@@ -40,7 +40,11 @@ h1 { margin: 0 auto 0 0; font-size: 1.7rem; }
 #garden {
   display: block;
   width: min(100%, var(--garden-width));
+  /* It's never taller than the window, even with a phone's bars showing. */
+  max-width: calc((100svh - 0.5rem) * 960 / 690);
   margin-inline: auto;
+  /* A browser scrolls by whole pixels, so without this an edge could be left just outside. */
+  scroll-margin-block: 0.25rem;
   aspect-ratio: 960 / 690;
   border-radius: 14px;
   box-shadow: 0 3px 14px rgb(50 60 20 / 0.25);

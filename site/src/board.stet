@@ -1,5 +1,6 @@
 // The canvas that the garden is drawn on.
 import browser
+import page
 import ./picture/brush { Pen }
 import ./picture/growth { Growth }
 import ./picture/marks
@@ -85,7 +86,19 @@ fn caption() -> Text {
   wording.describe_spot(play.game, spot)
 }
 
+fn is_in_view() -> Bool {
+  picture = page.rect("#garden") else return false
+  picture.y >= 0.0 and picture.y + picture.height <= F64(Window.size().1)
+}
+
 pub view Board() {
+  // This scrolls just once, as he sets out, so the player can still scroll away.
+  task show_outing {
+    run while playback.is_playing
+
+    if not is_in_view() { Window.scroll_into_view("garden") }
+  }
+
   <canvas
     id="garden"
     key={play.game.name}

@@ -46,11 +46,11 @@ const windows = [
 
 test "in any garden and window he sets out in full view, and a picture in view stays where it is" {
   set_time_limit(240s)
-  (width, height) = each(windows)
   tab = open_page()
-  tab.resize(width, height)
-  for name in PlotName.all {
-    open_garden(tab, name.plot().title)
+  tab.set_frame_rate(2)
+  open_garden(tab, each(PlotName.all).plot().title)
+  for (width, height) in windows {
+    tab.resize(width, height)
     scroll_and_press(tab, "Let Mungo out", height)
     expect_whole_picture(tab, width, height)
     picture = tab.bounding_box(css("#garden"))
@@ -59,17 +59,18 @@ test "in any garden and window he sets out in full view, and a picture in view s
     tab.press("ctrl+z")
     in_view = tab.bounding_box(css("#garden"))
     tab.press("m")
-    wait(200ms)
     expect tab.is_visible("Skip to morning") and tab.bounding_box(css("#garden")) == in_view
+    tab.press("ctrl+z")
   }
 }
 
 test "the key for letting him out shows the picture too, from the top or the foot of the page" {
   set_time_limit(240s)
-  (width, height) = each(windows)
+  distance = each(-5000.0, 5000.0)
   tab = open_own_garden()
-  tab.resize(width, height)
-  for distance in [-5000.0, 5000.0] {
+  tab.set_frame_rate(2)
+  for (width, height) in windows {
+    tab.resize(width, height)
     tab.scroll_by(css("#garden"), 0.0, distance)
     tab.press("m")
     expect_whole_picture(tab, width, height)
@@ -96,4 +97,14 @@ test "at 1280 by 800, letting him out scrolls nothing" {
   tab.click("Let Mungo out")
   wait(1s)
   expect tab.bounding_box(css("h1")) == heading
+}
+
+test "a picture that's only just in view isn't scrolled" {
+  tab = open_own_garden()
+  tab.resize(390, 664)
+  tab.scroll_by(css("#garden"), 0.0, tab.bounding_box(css("#garden")).y.floor())
+  picture = tab.bounding_box(css("#garden"))
+  tab.press("m")
+  wait(200ms)
+  expect 0.0 <= picture.y < 1.0 and tab.bounding_box(css("#garden")) == picture
 }
