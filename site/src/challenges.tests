@@ -182,6 +182,37 @@ test "hedged in, he gets no challenge, and the page says what to try and changes
   expect at_spot(tab, "F3") == "F3: lawn" and not tab.is_visible(advice)
 }
 
+fn advice_on_refusal(tab: BrowserTab) -> Text {
+  tab.click("Set me a challenge")
+  verdict = tab.texts(css(".verdict")).join("")
+  verdict.strip_prefix("There's no fair challenge here just now. ") else panic("it wasn't refused")
+}
+
+test "once he has dug up all his lawn, the advice is to rake over holes, and that works" {
+  set_time_limit(240s)
+  tab = open_own_garden()
+  tab.set_frame_rate(2)
+  for _ in 0..49 {
+    for key in ["m", "s"] { tab.press(key) }
+  }
+
+  expect advice_on_refusal(tab) == "Mungo has no lawn in reach to dig. Try raking over some holes."
+  use_tool(tab, "Rake", "E2")
+  play_a_day(tab)
+  expect tab.texts(css(".diary li")) == ["E2: buried it again (0 of 2 clues, 1 step)"]
+}
+
+test "hedged in with a hole, he needs it raked over or a way cleared" {
+  set_time_limit(120s)
+  tab = open_own_garden()
+  use_tool(tab, "Rake", "F3")
+  use_tool(tab, "Hedge", "D2 E1 E3 G2 F3")
+  play_a_day(tab)
+  expect tab.texts(css(".diary li")).map(line => line.cut(':').0) == ["E2"]
+  expect advice_on_refusal(tab)
+    == "Mungo has no lawn in reach to dig. Try raking over some holes, or clearing a way from his mat."
+}
+
 test "another tab follows the challenge and the tally, and Start over clears both" {
   set_time_limit(120s)
   first = open_own_garden()
