@@ -1,4 +1,7 @@
+import random
 import ./rules/helpers { at, yard_of }
+import ./rules/outing
+import ./rules/tools { Tool }
 
 fn outlook_with(trees: Int) -> Text {
   var garden: Garden = [Tile.lawn; grid.spot_count]
@@ -40,4 +43,47 @@ test "the advice for a garden with no challenge fits what's in the way" {
   expect no_challenge(carrying).contains("Try letting him out to bury it.")
   expect no_challenge(yard_of("K @ . . . 1")).contains("remembers no landmarks")
   expect no_challenge(yard_of("K @ 1 P")).contains("raking over some holes")
+}
+
+// Tries some tools on each spot that `is_wanted` picks, and then sees whether he digs.
+fn digs_after(take yard: Yard, tools: [Tool], is_wanted: fn(Tile) -> Bool) -> Bool {
+  for spot in 0..grid.spot_count {
+    if not is_wanted(yard.garden[spot]) { continue }
+    for tool in tools { yard.work(tool, spot) }
+  }
+
+  yard.dig() is not none
+}
+
+test "with nowhere to dig, he's advised just what would let him dig again" {
+  set_time_limit(120s)
+  cramped = yard_of("K @ . 1 . 2 ." + " ~".repeat(70))
+  tools: List<Tool> = [:rake, :piece(:hedge), :piece(:path), :sapling(:apple)]
+  var rng = random.new(1), seen = Set<(Bool, Bool, Bool)>()
+  for _ in 0..60 {
+    var yard = cramped
+    for _ in 0..20 {
+      if rng.below(3) == 0 {
+        _ = outing.let_out(edit yard)
+      } else {
+        yard.work(tools[rng.below(4)], 2 + rng.below(5)) catch _ { continue }
+      }
+
+      if yard.search().choose() is not none { continue }
+
+      // Paving the obstacles clears a way, and makes no new lawn.
+      raking_helps = digs_after(yard, [:rake], tile => tile == :hole)
+      clearing_helps =
+        digs_after(yard, [:rake, :piece(:path)], tile => tile is :piece(_) | :tree(_, _))
+      advice = no_challenge(yard)
+      expect advice.contains("raking over some holes") == raking_helps
+      expect advice.contains("clearing a way") == clearing_helps
+      expect advice.contains("raking something up to make lawn")
+        == not (raking_helps or clearing_helps)
+      _ = seen.add((raking_helps, clearing_helps, yard.is_carrying()))
+    }
+  }
+
+  // With his mouth empty, there's always lawn over a bone, so clearing a way always helps.
+  expect seen.size == 6
 }
