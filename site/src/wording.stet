@@ -7,6 +7,7 @@ import ./rules/memory { clues_noticed }
 import ./rules/outing { Entry }
 import ./rules/puzzle { Placing }
 import ./rules/tools { Refusal }
+import ./rules/walking { Distances }
 import ./rules/wildlife { Visitor }
 import ./rules/yard { Appeal, Bone, Outcome, Yard }
 
@@ -130,7 +131,7 @@ pub fn hint(placing: Placing) -> Text {
 // Says what to try when no challenge can be found.
 pub fn no_challenge(yard: Yard) -> Text {
   advice = if yard.search().choose() is none {
-    "Mungo has no lawn in reach to dig. Try clearing a way from his mat."
+    "Mungo has no lawn in reach to dig. Try {way_to_lawn(yard)}."
   } else if yard.is_carrying() {
     "Mungo has a bone in his mouth. Try letting him out to bury it."
   } else if yard.clues().is_empty() {
@@ -140,6 +141,26 @@ pub fn no_challenge(yard: Yard) -> Text {
   }
 
   "There's no fair challenge here just now. {advice}"
+}
+
+fn way_to_lawn(yard: Yard) -> Str {
+  search = yard.search()
+  walks = Distances(yard.garden, yard.dog)
+  var reaches_hole = false, is_cut_off = false
+  for spot, tile in yard.garden {
+    is_in_reach = walks.steps[spot] is not none
+    if is_in_reach and tile == :hole { reaches_hole = true }
+    if not is_in_reach and search.can_dig(spot) { is_cut_off = true }
+  }
+
+  remedy(reaches_hole, is_cut_off)
+}
+
+table remedy(reaches_hole: Bool, is_cut_off: Bool) -> Str {
+  true  | true  => "raking over some holes, or clearing a way from his mat"
+  true  | false => "raking over some holes"
+  false | true  => "clearing a way from his mat"
+  false | false => "raking something up to make lawn"
 }
 
 pub fn whereabouts(bone: Bone) -> Text {
