@@ -244,3 +244,38 @@ test "each Undo takes back one whole move, in a job or a challenge, whatever was
     expect saved_text(tab) == earlier
   }
 }
+
+fn drag(tab: BrowserTab, from: Str, to: Str) {
+  hover_spot(tab, from)
+  tab.pointer_down()
+  hover_spot(tab, to)
+  tab.pointer_up()
+}
+
+fn is_hand_empty(tab: BrowserTab) -> Bool {
+  tab.hover(css("h1"))
+  caption(tab) == "Pick a tool, and then a spot in the garden."
+}
+
+test "a pot is dragged to lawn, and one Undo puts it back" {
+  set_time_limit(120s)
+  tab = open_own_garden()
+  use_tool(tab, "Move", "")
+  drag(tab, "C5", "D4")
+  expect caption(tab) == "D4: a pot." and at_spot(tab, "C5") == "C5: lawn" and is_hand_empty(tab)
+  tab.click("Undo")
+  expect at_spots(tab, "C5 D4") == ["C5: a pot", "D4: lawn"] and tab.is_disabled("Undo")
+}
+
+test "a drag that's refused says why, and never picks up what it ends on" {
+  set_time_limit(120s)
+  tab = open_own_garden()
+  use_tool(tab, "Move", "")
+  drag(tab, "C5", "B3")
+  expect caption(tab) == "There's something there already."
+  hover_spot(tab, "A7")
+  expect is_pot_in_hand(tab) and tab.is_disabled("Undo")
+  tab.press("escape")
+  drag(tab, "F1", "B3")
+  expect caption(tab) == "That belongs to Mungo." and is_hand_empty(tab)
+}
