@@ -279,3 +279,104 @@ test "a drag that's refused says why, and never picks up what it ends on" {
   drag(tab, "F1", "B3")
   expect caption(tab) == "That belongs to Mungo." and is_hand_empty(tab)
 }
+
+// Returns the caption, what's in hand and the save, and then goes back to `before` with one Undo.
+fn take_back(tab: BrowserTab, before: Str) -> List<Text> {
+  said = caption(tab)
+  hover_spot(tab, "A7")
+  outcome: List<Text> = [said, caption(tab), saved_text(tab)]
+  tab.press(if saved_text(tab) == before { "escape" } else { "ctrl+z" })
+  expect saved_text(tab) == before
+  outcome
+}
+
+test "between any two kinds of spot, a drag does just what its two choices do" {
+  set_time_limit(240s)
+  tab = open_page()
+  tab.set_frame_rate(2)
+  var spots = "C5 K1 C4 D4 F1 J3"
+  if each(false, true) {
+    open_garden(tab, "Your Own Garden")
+    play_a_day(tab)
+  } else {
+    // These are your pot, the neighbor's, a flag and lawn.
+    spots = "G6 I6 E3 E4"
+    click_spot(tab, "G6")
+  }
+
+  use_tool(tab, "Move", "")
+  before = saved_text(tab)
+  for from in spots.words() {
+    for to in spots.words() {
+      if to == from { continue }
+      click_spot(tab, from)
+      if caption(tab).starts_with("In hand") { click_spot(tab, to) }
+      by_clicks = take_back(tab, before)
+      drag(tab, from, to)
+      expect take_back(tab, before) == by_clicks
+    }
+  }
+}
+
+type DragEnd = on_the_fence | off_the_picture | escape | undo | another_tab | outing
+
+test "a drag that ends outside the garden, or is interrupted, moves and picks up nothing" {
+  set_time_limit(240s)
+  tab = open_own_garden()
+  use_tool(tab, "Hedge", "A7")
+  use_tool(tab, "Move", "")
+  hover_spot(tab, "C5")
+  tab.pointer_down()
+  hover_spot(tab, "B3")
+  match each(DragEnd.all) {
+    :on_the_fence => tab.point_at(css("#garden"), 200.0, 20.0)
+    :off_the_picture => tab.point_at(css("#garden"), 200.0, -20.0)
+    :escape => tab.press("escape")
+    :undo => tab.press("ctrl+z")
+    :another_tab => {
+      use_tool(open_page(), "Hedge", "B7")
+      for _ in 0..12 { tab.press("t") }
+    }
+    :outing => for key in ["m", "s"] { tab.press(key) }
+  }
+
+  before = saved_text(tab)
+  tab.pointer_up()
+  expect saved_text(tab) == before and is_hand_empty(tab)
+  click_spot(tab, "K3")
+  expect caption(tab) == "In hand: a gnome from K3. Choose where it goes."
+}
+
+test "a drag while he's out picks nothing up" {
+  set_time_limit(120s)
+  tab = open_own_garden()
+  use_tool(tab, "Move", "")
+  tab.click("Let Mungo out")
+  drag(tab, "C5", "D4")
+  tab.click("Skip to morning")
+  expect is_hand_empty(tab) and at_spot(tab, "C5") == "C5: a pot"
+}
+
+test "with another tool, or a thing in hand, a drag is a click where it ends" {
+  set_time_limit(120s)
+  tab = open_own_garden()
+  use_tool(tab, "Rake", "")
+  drag(tab, "C5", "B3")
+  use_tool(tab, "Move", "K3")
+  drag(tab, "C5", "D4")
+  expect at_spots(tab, "C5 B3 K3 D4") == ["C5: a pot", "B3: lawn", "K3: lawn", "D4: a gnome"]
+}
+
+test "a finger's swipe from a pot scrolls the page, and drags nothing" {
+  set_time_limit(120s)
+  tab = open_own_garden()
+  tab.resize(360, 560)
+  use_tool(tab, "Move", "")
+  top = tab.bounding_box(css("#garden")).y
+  (x, y) = pixel_of(tab, "C5")
+  tab.finger_down(css("#garden"), x, y)
+  tab.finger_move(css("#garden"), x, pixel_of(tab, "C2").1)
+  tab.finger_up()
+  expect tab.bounding_box(css("#garden")).y < top
+  expect is_hand_empty(tab) and tab.is_disabled("Undo")
+}
