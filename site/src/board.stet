@@ -8,6 +8,7 @@ import ./picture/scene { Scene }
 import ./picture/stage { Point }
 import ./play
 import ./playback
+import ./rules/grid { Spot }
 import ./wording
 
 live is_marked =
@@ -61,8 +62,8 @@ fn fit_to_screen(canvas: HTMLCanvasElement, pen: Pen) {
   pen.set_transform(scale, 0, 0, scale, 0, 0)
 }
 
-fn follow_pointer(event: PointerEvent) {
-  play.point_at(stage.spot_under(Point { x: event.x, y: event.y } * (stage.width / event.width)))
+fn spot_of(event: PointerEvent) -> Spot? {
+  stage.spot_under(Point { x: event.x, y: event.y } * (stage.width / event.width))
 }
 
 fn press_key(event: KeyEvent) {
@@ -106,11 +107,13 @@ pub view Board() {
     tabindex="0"
     aria-label="The garden. The arrow keys move, and Enter uses the tool."
     on.mount={await animate(element)}
-    on.pointermove={if not event.touch { follow_pointer(event) }}
+    on.pointermove={if not event.touch { play.point_at(spot_of(event)) }}
     on.pointerleave={play.point_at(none)}
+    // A tap sends this too, just where its click lands, and a swipe doesn't.
+    on.mousedown={if event.button == 0 { play.press_at(spot_of(event)) }}
     on.click={
-      follow_pointer(event)
-      play.use_tool()
+      play.point_at(spot_of(event))
+      play.release()
     }
     on.focus={play.show_preview(true)}
     on.blur={play.show_preview(false)}

@@ -52,7 +52,8 @@ pub view Help(on.close) {
       "pick Move, choose the thing, and then choose where it goes: lawn for a piece, or a hole for "
       "a tree. Point at a spot first to see how the badges would change. A move takes no day and "
       "nothing from the barrow, and a tree keeps its age, though the last flag needs a new tree. To "
-      "leave the thing where it was, choose its own spot again or press Escape."
+      "leave the thing where it was, choose its own spot again or press Escape. With a mouse, you "
+      "can also drag it."
     </p>
     <p>
       <b>"Your own garden sets challenges. "</b>

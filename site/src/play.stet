@@ -31,6 +31,9 @@ pub var shows_matches = true
 // This is the spot of the thing that Move has picked up. It stands there until it's put down.
 pub var in_hand: Spot? = none
 
+// This is where the mouse went down, until it's let go or the drag is called off.
+var pressed: Spot? = none
+
 var picked_tool: Tool? = none
 var shows_preview = true
 var game_with_no_challenge: Game? = none
@@ -128,6 +131,21 @@ pub fn use_tool() {
   move_on_to(next)
 }
 
+pub fn press_at(spot: Spot?) { @pressed = spot }
+
+// Ends a press at the cursor. With Move and an empty hand, a drag chooses both of its spots.
+pub fn release() {
+  start = @pressed.take()
+  if @tool == :move and @in_hand is none and start != @cursor {
+    from = start else return
+    if @cursor is none or playback.is_playing { return }
+    pick_up(from)
+    if @in_hand is none { return }
+  }
+
+  use_tool()
+}
+
 fn pick_up(spot: Spot) {
   _ = @game.movable_at(spot) catch why {
     @refusal = why
@@ -138,9 +156,10 @@ fn pick_up(spot: Spot) {
   @refusal = none
 }
 
-// Leaves what's in hand where it was, and forgets any refusal.
+// Leaves what's in hand where it was, calls off any drag, and forgets any refusal.
 pub fn let_go() {
   @in_hand = none
+  @pressed = none
   @refusal = none
 }
 
