@@ -66,3 +66,15 @@ test "gold allows no more pieces than its answer takes, and the tools on offer a
 
   expect game.tools().filter(tool => tool is not :piece(_)) == [:sapling(job.species), :rake, :move]
 }
+
+fn hint_of(name: PlotName) -> Text { name.plot().job?.hint else panic("it's a job") }
+
+test "where a hedge wins on one spot and loses on a likely other, the hint names the spot" {
+  (name, pieces, wins, loses) = each(
+    (PlotName.long_way_round, "birdbath I5", "E3", "E7"),
+    (PlotName.old_orchard, "gnome D3, gnome J5, rose J4", "F5", "G5"),
+  )
+  expect play(name, "{pieces}, hedge {wins}").rosette() == :gold
+  expect play(name, "{pieces}, hedge {loses}").standing() == :out_of_days
+  expect hint_of(name).contains(wins)
+}
