@@ -84,7 +84,7 @@ fn describe(name: PlotName) -> Plot {
         barrow: [:birdbath, :hedge, :hedge],
         par: 2,
         species: :maple,
-        hint: "Set the birdbath on the flag's left. Then close the gap in the hedge, so that the bone is the longer walk.",
+        hint: "Set the birdbath on the flag's left. Then close the gap in the hedge at E3, so that the bone is the longer walk.",
       },
       plan: Plan("""
         L L . . H K . . . . A
@@ -103,7 +103,7 @@ fn describe(name: PlotName) -> Plot {
         barrow: [:pot, :path, :path, :path, :path, :path],
         par: 4,
         species: :apple,
-        hint: "Finish the row with your pot. Then pave three of the six look-alikes, so that the flag is his fourth hole.",
+        hint: "Finish the row with your pot, at J4. Then pave three of the six look-alikes, so that the flag is his fourth hole.",
       },
       plan: Plan("""
         K . . L L L L L L L .
@@ -141,7 +141,7 @@ fn describe(name: PlotName) -> Plot {
         barrow: [:pot, :rose, :rose, :lavender, :lavender],
         par: 3,
         species: :cherry,
-        hint: "One pot is missing. A lavender in the very middle serves all four flags, and the two on the right still need a rose.",
+        hint: "One pot is missing. A lavender in the very middle serves all four flags, and the one at the back right still needs a rose, at I4.",
       },
       plan: Plan("""
         A . . H . K . H . . A
@@ -181,7 +181,7 @@ fn describe(name: PlotName) -> Plot {
         par: 2,
         species: :apple,
         days: 2,
-        hint: "Today, pots at C5 and B6 steer him into hiding the bone at A6. Tomorrow, copy that corner.",
+        hint: "Today, pots at C5 and B6 steer him into hiding the bone at A6. Tomorrow, move them to I6 and K6 to copy that corner.",
       },
       plan: Plan("""
         . . . . . . . . . K C
@@ -200,7 +200,7 @@ fn describe(name: PlotName) -> Plot {
         barrow: [:gnome, :gnome, :rose, :rose, :hedge],
         par: 4,
         species: :apple,
-        hint: "Two flags need a gnome, and one rose serves the pair on the right. Then block the way along the front of the pond.",
+        hint: "Two flags need a gnome, and one rose serves the pair on the right. Then block the way along the front of the pond, with the hedge at F5.",
       },
       plan: Plan("""
         . . . L L . K . . . .
