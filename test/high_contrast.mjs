@@ -137,10 +137,46 @@ async function checkPickedTool(theme) {
   }
 }
 
+async function checkAllText(theme, selector) {
+  const texts = await textsIn(selector);
+  assert(texts.length > 10, `${selector} shows hardly any text`);
+  for (const { text, contrast } of texts) {
+    expect(contrast >= 4.5, `${theme}: "${text}" has a contrast of ${contrast.toFixed(1)}`);
+  }
+}
+
+// Leaves the mouse on what it clicks, so that's measured as it looks under the pointer.
+async function click(label) {
+  const { x, y } = await inPage((label) => {
+    const buttons = [...document.querySelectorAll("button")];
+    const box = buttons.find((it) => it.textContent.startsWith(label)).getBoundingClientRect();
+    return { x: box.x + box.width / 2, y: box.y + box.height / 2 };
+  }, label);
+  for (const type of ["mouseMoved", "mousePressed", "mouseReleased"]) {
+    await send("Input.dispatchMouseEvent", { type, x, y, button: "left", clickCount: 1 });
+  }
+}
+
+// Each step is a button to press, and an element that then shows.
+const tour = [
+  ["Rake", "main"],
+  ["Help", "dialog.help"],
+  ["Close", "main:not(:has(dialog))"],
+  ["Gardens", "dialog.gallery"],
+  ["Your Own Garden", "main.own-garden"],
+  ["Set me a challenge", "main:has(.hints)"],
+];
+
 try {
   for (const theme of ["light", "dark"]) {
     await openPage(theme);
     await checkPickedTool(theme);
+    await checkAllText(theme, "main");
+    for (const [label, selector] of tour) {
+      await click(label);
+      await checkAllText(theme, selector);
+    }
+
     await closePage();
   }
 } finally {
