@@ -24,6 +24,11 @@
   box-shadow: 0 0 0 2px var(--primary);
 }
 
+/* The look lets a pressed button keep its own colors here, so both have to be the system's. */
+@media (forced-colors: active) {
+  .tool[aria-pressed="true"] { background: ButtonText; color: ButtonFace; box-shadow: none; }
+}
+
 .tool canvas { width: 2.9rem; height: 2.9rem; }
 .spent canvas { opacity: 0.35; }
 
