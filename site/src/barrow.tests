@@ -76,6 +76,21 @@ test "a job's only pot is moved with none left, and still counts as one piece" {
   expect tab.is_visible("A gold rosette! You fooled him with 1 piece.")
 }
 
+test "the last flag refuses a moved tree, and a new one there grows both" {
+  set_time_limit(120s)
+  tab = open_page()
+  use_tool(tab, "Pot", "E4")
+  play_a_day(tab)
+  click_spot(tab, "I5")
+  use_tool(tab, "Move", "I5 E3")
+  expect caption(tab) == "The last flag needs a new tree, so plant one there."
+  tab.hover(css("h1"))
+  expect caption(tab) == "In hand: a young apple tree from I5. Choose where it goes."
+  use_tool(tab, "Apple tree", "E3")
+  expect tab.is_visible("A gold rosette! You fooled him with 1 piece.")
+  expect at_spots(tab, "E3 I5") == ["E3: a grown apple tree", "I5: a grown apple tree"]
+}
+
 test "a refusal says why and changes nothing, and what's in hand stays in hand" {
   set_time_limit(120s)
   tab = open_own_garden()
@@ -345,6 +360,35 @@ test "a drag that ends outside the garden, or is interrupted, moves and picks up
   expect saved_text(tab) == before and is_hand_empty(tab)
   click_spot(tab, "K3")
   expect caption(tab) == "In hand: a gnome from K3. Choose where it goes."
+}
+
+test "a drag that starts on the sky picks nothing up, and the next click does" {
+  set_time_limit(120s)
+  tab = open_own_garden()
+  use_tool(tab, "Move", "")
+  tab.point_at(css("#garden"), 200.0, 5.0)
+  tab.pointer_down()
+  hover_spot(tab, "C5")
+  tab.pointer_up()
+  expect caption(tab) == "C5: a pot." and is_hand_empty(tab) and tab.is_disabled("Undo")
+  click_spot(tab, "C5")
+  expect is_pot_in_hand(tab)
+}
+
+test "in a challenge, only the barrow's pieces are dragged, and they still go when it's won" {
+  set_time_limit(120s)
+  tab = open_own_garden()
+  tab.click("Set me a challenge")
+  use_tool(tab, "Pot", "A7")
+  use_tool(tab, "Rose bed", "E5")
+  use_tool(tab, "Move", "")
+  drag(tab, "C5", "F7")
+  expect caption(tab) == "That was there before the challenge, so it stays put."
+  drag(tab, "A7", "F7")
+  play_a_day(tab)
+  click_spot(tab, "F6")
+  expect tab.is_visible("A gold rosette! You fooled him with 2 pieces.")
+  expect at_spots(tab, "F7 E5") == ["F7: lawn", "E5: lawn"]
 }
 
 test "a drag while he's out picks nothing up" {

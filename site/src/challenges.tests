@@ -79,6 +79,33 @@ test "a challenge is set, won by its hints, and reopened by Undo" {
   expect flags(tab).is_empty() and tab.is_disabled("Undo") and tab.is_disabled("Start over")
 }
 
+test "a win's praise outlasts a reload and some gardening, and goes when he's next let out" {
+  set_time_limit(120s)
+  praise = "A gold rosette! You fooled him with 2 pieces."
+  tab = open_own_garden()
+  tab.click("Set me a challenge")
+  win_by_hints(tab)
+  tab.reload()
+  expect tab.is_visible(praise)
+  use_tool(tab, "Gnome", "A7")
+  expect caption(tab) == "A7: a gnome." and tab.is_visible(praise)
+  play_a_day(tab)
+  expect not tab.is_visible(praise) and tally(tab) == "Challenges: 1 win, 1 gold"
+}
+
+test "a hint stays once it's followed, and a reload hides it but keeps the challenge" {
+  set_time_limit(120s)
+  tab = open_own_garden()
+  tab.click("Set me a challenge")
+  tab.click("A hint")
+  expect tab.texts(css(".hints li")) == ["Put a pot at F7."]
+  use_tool(tab, "Pot", "F7")
+  expect tab.texts(css(".hints li")) == ["Put a pot at F7."]
+  tab.reload()
+  expect tab.count(css(".hints li")) == 0
+  expect at_spot(tab, "F6") == "F6: lawn with a flag" and at_spot(tab, "F7") == "F7: a pot"
+}
+
 test "a spare piece makes the win silver" {
   set_time_limit(120s)
   tab = open_own_garden()
@@ -188,18 +215,47 @@ fn advice_on_refusal(tab: BrowserTab) -> Text {
   verdict.strip_prefix("There's no fair challenge here just now. ") else panic("it wasn't refused")
 }
 
-test "once he has dug up all his lawn, the advice is to rake over holes, and that works" {
-  set_time_limit(240s)
+// After 49 outings, the only lawn left is over two bones, and he has the third in his mouth.
+fn open_dug_up_garden() -> BrowserTab {
   tab = open_own_garden()
   tab.set_frame_rate(2)
   for _ in 0..49 {
     for key in ["m", "s"] { tab.press(key) }
   }
 
+  tab
+}
+
+test "once he has dug up all his lawn, the advice is to rake over holes, and that works" {
+  set_time_limit(240s)
+  tab = open_dug_up_garden()
   expect advice_on_refusal(tab) == "Mungo has no lawn in reach to dig. Try raking over some holes."
   use_tool(tab, "Rake", "E2")
   play_a_day(tab)
   expect tab.texts(css(".diary li")) == ["E2: buried it again (0 of 2 clues, 1 step)"]
+}
+
+test "shut in with no hole, and no lawn to be let through to, he needs something raked up" {
+  set_time_limit(240s)
+  tab = open_dug_up_garden()
+  use_tool(tab, "Rake", "F3")
+  use_tool(tab, "Hedge", "F3")
+  use_tool(tab, "Apple tree", "E2 G2")
+  expect tab.is_visible("He's thinking of the bone in his mouth.")
+  expect tab.is_visible("Then the bone at A7: no landmarks.")
+  expect advice_on_refusal(tab)
+    == "Mungo has no lawn in reach to dig. Try raking something up to make lawn."
+}
+
+test "when he remembers no landmarks for a bone, the advice is to let him think of another" {
+  set_time_limit(240s)
+  tab = open_dug_up_garden()
+  use_tool(tab, "Rake", "E2")
+  play_a_day(tab)
+  expect tab.is_visible("He's thinking of the bone at A7.")
+  expect tab.is_visible("It had no landmarks near it, so every spot looks right.")
+  expect advice_on_refusal(tab)
+    == "Mungo remembers no landmarks for this bone. Try letting him out, so that he thinks of another."
 }
 
 test "hedged in with a hole, he needs it raked over or a way cleared" {

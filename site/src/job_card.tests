@@ -177,6 +177,26 @@ test "a piece over par on the first of two days earns silver, even if it's picke
   expect tab.texts(css(".choice"))[7..9] == ["New Tricks silver", "The Old Orchard"]
 }
 
+test "the last job is won, and leads on to your own garden" {
+  set_time_limit(120s)
+  tab = open_page()
+  open_garden(tab, "The Old Orchard")
+  use_tool(tab, "Gnome", "D3 J5")
+  use_tool(tab, "Rose bed", "J4")
+  use_tool(tab, "Hedge", "F5")
+  play_a_day(tab)
+  expect tab.texts(css(".diary li")).map(line => line.cut_text(" (").0) == [
+    "I3: nothing there",
+    "I5: nothing there",
+    "C3: nothing there",
+    "D6: found a bone",
+    "C5: buried it again",
+  ]
+  use_tool(tab, "Apple tree", "C3 I3 I5")
+  tab.click("Next garden")
+  expect tab.is_visible("Your Own Garden") and tab.is_visible("Day 1") and tab.is_disabled("Undo")
+}
+
 test "a lost job says how its flag looked as he set out, and still does after a reload" {
   set_time_limit(120s)
   tab = open_page()
