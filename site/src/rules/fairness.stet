@@ -1,9 +1,10 @@
 // The owner's first rule for challenges, as two plays that are proved for every garden. The page
 // never calls these.
 import ./challenge { Challenge }
-import ./game { Game, added, pieces_added }
+import ./game { Game }
 import ./garden { Piece, Species }
 import ./puzzle { Placing, is_laid_out }
+import ./terms { added, pieces_added }
 
 // Every challenge that's set can be won for gold with its barrow, and no move on the way is
 // refused.

@@ -7,7 +7,7 @@ import ./outing { Outing }
 import ./plots { Plot, PlotName }
 import ./puzzle
 import ./setter
-import ./terms { Terms }
+import ./terms { Rosette, Standing, Terms, added, keeps_to, only_lawn_changed, pieces_added }
 import ./tools { Refusal, Tool }
 import ./yard { Appeal, Yard, cleared }
 
@@ -63,41 +63,7 @@ fn terms_of(name: PlotName, challenge: Challenge?) -> Terms? {
   if challenge is some(open) { open.terms() } else { name.plot().terms() }
 }
 
-// A job never runs over its days, or has more of any piece out than its barrow held. All that was
-// there stays where it was, and no piece stands on a flag.
-spec fn keeps_to(terms: Terms, garden: Garden, days_gone: Int) -> Bool {
-  days_gone <= terms.last_day
-    and (every piece in Piece.all {
-      added(piece, terms.garden, garden) <= terms.barrow.count(other => other == piece)
-    })
-    and only_lawn_changed(terms.garden, garden)
-    and every flag in terms.flags { garden[flag] is not :piece(_) }
-}
-
-pub spec fn added(piece: Piece, first: [Tile], now: [Tile]) -> Int {
-  now.count(tile => tile == :piece(piece)) - first.count(tile => tile == :piece(piece))
-}
-
-pub spec fn pieces_added(first: [Tile], now: [Tile]) -> Int {
-  now.count(tile => tile is :piece(_)) - first.count(tile => tile is :piece(_))
-}
-
-spec fn only_lawn_changed(first: Garden, now: Garden) -> Bool {
-  every spot, tile in first { tile == :lawn or still_stands(tile, now[spot]) }
-}
-
-// It's the same thing, though a young tree may have grown.
-pub spec fn still_stands(was: Tile, now: Tile) -> Bool {
-  now == was
-    or (was is :tree(kind, age) and now is :tree(same, later) and same == kind and later > age)
-}
-
 pub Game is Json
-
-pub type Standing = laying_out | ready_to_plant | finished | out_of_days
-pub type Rosette = silver | gold
-
-pub Rosette is Json
 
 pub fn Game.new(name: PlotName) -> Game {
   claim result.name == name and result.is_fresh()
@@ -149,10 +115,7 @@ pub fn Game.standing(self) -> Standing {
   claim (result == :out_of_days) == (not @is_all_dug() and @terms()?.last_day == @days_gone)
 
   terms = @terms() else return :laying_out
-  wanted = terms.flags.size
-  if @flags_planted() == wanted { return :finished }
-  if @flags_planted() + @flags_with_holes() == wanted { return :ready_to_plant }
-  if @days_gone < terms.last_day { :laying_out } else { :out_of_days }
+  terms.standing(@yard.garden, @days_gone)
 }
 
 pub fn Game.rosette(self) -> Rosette? {
@@ -160,13 +123,8 @@ pub fn Game.rosette(self) -> Rosette? {
   claim (result == :gold)
     == (@is_all_planted() and @plot().job is some(job) and @pieces_used <= job.par)
 
-  job = try @plot().job
-  if @standing() != :finished { return none }
-  rosette_for(@pieces_used, job.par)
-}
-
-fn rosette_for(pieces_used: Int, par: Int) -> Rosette {
-  if pieces_used <= par { :gold } else { :silver }
+  terms = try @plot().terms()
+  if terms.is_all_planted(@yard.garden) { terms.rosette_for(@pieces_used) } else { none }
 }
 
 // These are the pieces that stand where there was lawn as the job or the challenge began.
@@ -274,17 +232,18 @@ pub fn Game.work(edit self, tool: Tool, spot: Spot) {
     @challenge == old @challenge and @tally == old @tally and @prize == old @prize
   }
 
-  if @refusal_by_job(tool, spot) is some(refusal) { fail refusal }
+  terms = @terms() else return @yard.work(tool, spot)
+  if @refusal_to_work(terms, tool, spot) is some(refusal) { fail refusal }
   @yard.work(tool, spot)
+  if not terms.is_all_planted(@yard.garden) { return }
 
   if @challenge is some(open) {
-    if not open.puzzle.flags.all(flag => @yard.garden[flag].is_tree()) { return }
-    prize = rosette_for(@pieces_used, open.terms().par)
+    prize = terms.rosette_for(@pieces_used)
     @tally = Tally { wins: @tally.wins + 1, golds: @tally.golds + Int(prize == :gold) }
     @prize = prize
     @yard.clear_pieces_since(open.garden)
     @challenge = none
-  } else if @standing() == :finished {
+  } else {
     // A finished job is shown as it will look once its trees have grown.
     @yard.grow_trees_fully()
   }
@@ -301,10 +260,11 @@ pub spec fn Game.has_room_for(self, piece: Piece, spot: Spot) -> Bool {
     and every bone in @yard.bones { bone.place != :buried(spot) }
 }
 
-fn Game.refusal_by_job(self, tool: Tool, spot: Spot) -> Refusal? {
-  terms = try @terms()
-  if @standing() == :finished { return :job_finished }
-  if @standing() == :out_of_days { return :out_of_days }
+// These are the refusals that a job or a challenge adds to the yard's own.
+fn Game.refusal_to_work(self, terms: Terms, tool: Tool, spot: Spot) -> Refusal? {
+  standing = terms.standing(@yard.garden, @days_gone)
+  if standing == :finished { return :job_finished }
+  if standing == :out_of_days { return :out_of_days }
   if terms.garden[spot] == :hole { return :old_hole }
   if tool is :sapling(_) { return none }
   if terms.flags.has(spot) { return :kept_for_tree }
@@ -326,8 +286,11 @@ pub fn Game.movable_at(self, spot: Spot) -> Tile {
 
   thing = @yard.movable_at(spot)
 
-  // A job lets you move just what it would let you rake away.
-  if @refusal_by_job(:rake, spot) is some(refusal) { fail refusal }
+  // A job or a challenge lets you move just what it would let you rake away.
+  if @terms() is some(terms) and @refusal_to_work(terms, :rake, spot) is some(refusal) {
+    fail refusal
+  }
+
   thing
 }
 
@@ -356,9 +319,8 @@ pub fn Game.move(edit self, from: Spot, to: Spot) {
   // A win would grow trees or take pieces away, so no move is one.
   claim @is_all_planted() == (old self).is_all_planted()
 
-  limits = @terms()
   thing = @movable_at(from)
-  if limits is some(terms) and @refusal_to_move(terms, thing, to) is some(refusal) { fail refusal }
+  if @terms()?.refusal_to_move(@yard.garden, thing, to) is some(refusal) { fail refusal }
   @yard.move(from, to)
 }
 
@@ -378,16 +340,6 @@ pub spec fn Game.can_move(self, from: Spot, to: Spot) -> Bool {
       @yard.garden[from].is_tree()
         and any flag in @flags() { flag != to and not @yard.garden[flag].is_tree() }
     }
-}
-
-fn Game.refusal_to_move(self, terms: Terms, thing: Tile, to: Spot) -> Refusal? {
-  if terms.garden[to] == :hole { return :old_hole }
-  if not terms.flags.has(to) { return none }
-  if not thing.is_tree() { return :kept_for_tree }
-
-  // Filling the last flag grows a job's trees, or clears away a challenge's pieces.
-  is_last = terms.flags.all(flag => flag == to or @yard.garden[flag].is_tree())
-  if is_last and @yard.garden[to] == :hole { :needs_new_tree } else { none }
 }
 
 // Plays a day. It's none if the job has no more days, or needs no more holes.

@@ -1,7 +1,8 @@
 // Everything that's kept between visits.
 import json { Json, RawJson }
-import ./game { Game, Rosette }
+import ./game { Game }
 import ./plots { PlotName }
+import ./terms { Rosette }
 
 pub data Progress {
   last_played: PlotName = :behind_the_pot,
