@@ -1,8 +1,9 @@
-// A puzzle that has been set in your own garden, and the count of those that you've won.
+// A puzzle that has been set in your own garden, how it ends, and the count of those you've won.
 import json { Json }
 import ./garden { Garden, Piece }
 import ./puzzle { Puzzle }
-import ./terms { Terms }
+import ./terms { Rosette, Terms }
+import ./yard { Yard }
 
 // `garden` and `days_gone` are as they were when it was set.
 pub data Challenge { puzzle: Puzzle, spares: [Piece; 2], garden: Garden, days_gone: Size }
@@ -27,4 +28,19 @@ pub fn Challenge.terms(self) -> Terms {
     species: none,
     last_day: @days_gone + 1,
   }
+}
+
+// However a challenge ends, the barrow's pieces go with it. Returns the one that was open, if any.
+pub fn end(edit open: Challenge?, edit yard: Yard) -> Challenge? {
+  ended = try open.take()
+  yard.clear_pieces_since(ended.garden)
+  ended
+}
+
+// Ends the open challenge as a win, and counts it. Returns its rosette.
+pub fn win(edit open: Challenge?, edit yard: Yard, edit tally: Tally, pieces_used: Int) -> Rosette? {
+  won = try end(edit open, edit yard)
+  prize = won.terms().rosette_for(pieces_used)
+  tally = Tally { wins: tally.wins + 1, golds: tally.golds + Int(prize == :gold) }
+  prize
 }

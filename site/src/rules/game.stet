@@ -237,15 +237,11 @@ pub fn Game.work(edit self, tool: Tool, spot: Spot) {
   @yard.work(tool, spot)
   if not terms.is_all_planted(@yard.garden) { return }
 
-  if @challenge is some(open) {
-    prize = terms.rosette_for(@pieces_used)
-    @tally = Tally { wins: @tally.wins + 1, golds: @tally.golds + Int(prize == :gold) }
-    @prize = prize
-    @yard.clear_pieces_since(open.garden)
-    @challenge = none
-  } else {
+  if @challenge is none {
     // A finished job is shown as it will look once its trees have grown.
     @yard.grow_trees_fully()
+  } else {
+    @prize = challenge.win(edit @challenge, edit @yard, edit @tally, @pieces_used)
   }
 }
 
@@ -404,11 +400,7 @@ pub fn Game.give_up(edit self) -> Bool {
     identical(self, old self)
   }
 
-  if @challenge is none { return false }
-  terms = @terms() else panic("a challenge has terms")
-  @yard.clear_pieces_since(terms.garden)
-  @challenge = none
-  true
+  challenge.end(edit @challenge, edit @yard) is not none
 }
 
 // A move starts the garden over, or uses a tool, or plays one day.
