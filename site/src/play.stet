@@ -4,8 +4,9 @@ import extra/undo
 import widgets/dialog
 import ./picture/acting
 import ./playback
-import ./rules/game { Game, is_one_move }
+import ./rules/game { Game }
 import ./rules/grid { Spot }
+import ./rules/lawful
 import ./rules/plots { PlotName }
 import ./rules/progress { Progress }
 import ./rules/tools { Refusal, Tool }
@@ -239,7 +240,7 @@ fn follow_other_tab() {
 
 // Changes the game by one step that can be undone.
 fn move_on_to(take next: Game) {
-  proved require is_one_move(@game, next)
+  proved require lawful.is_one_change(@game, next)
 
   @history.record(@game)
   @game = next

@@ -3,13 +3,14 @@ import json { Json }
 import ./challenge { Challenge, Tally }
 import ./garden { Garden, Piece, Species, Tile, grown_age }
 import ./grid { Spot }
+import ./lawful
 import ./outing { Outing }
 import ./plots { Plot, PlotName }
 import ./puzzle
 import ./setter
 import ./terms { Rosette, Standing, Terms, added, keeps_to, only_lawn_changed, pieces_added }
 import ./tools { Refusal, Tool }
-import ./yard { Appeal, Yard, cleared }
+import ./yard { Appeal, Yard, cleared, older_by }
 
 pub type Game {
   pub readonly name: PlotName,
@@ -35,6 +36,8 @@ pub type Game {
       and (every flag in open.puzzle.flags { open.garden[flag] == :lawn })
       and any flag in open.puzzle.flags { not @yard.garden[flag].is_tree() }
   }
+  // This is part of `keeps_to`. Saying it again lets a proof use it without working out the terms.
+  claim if @challenge is some(open) { only_lawn_changed(open.garden, @yard.garden) }
   claim @pieces_used >= 0
   claim every method { @name == old @name }
   // Nothing but letting him out moves a bone or takes a day.
@@ -69,6 +72,14 @@ pub fn Game.new(name: PlotName) -> Game {
   claim result.name == name and result.is_fresh()
 
   Game { name, yard: Yard(name.plot().plan) }
+}
+
+pub spec fn Game.is_fresh(self) -> Bool {
+  plan = @plot().plan
+  @days_gone == 0
+    and @pieces_used == 0
+    and @yard.garden == plan.garden
+    and every i, spot in plan.bones { @yard.bones[i].place == :buried(spot) }
 }
 
 pub fn Game.plot(self) -> read Plot { @name.plot() }
@@ -175,66 +186,29 @@ pub fn Game.tools(self) -> List<Tool> {
   tools
 }
 
+// Uses a tool on one spot. Planting the last flag finishes a job, or wins a challenge.
 pub fn Game.work(edit self, tool: Tool, spot: Spot) {
-  claim @yard.bones == (old @yard).bones
   claim if fails { identical(self, old self) }
-  claim every other: Spot {
-    if @yard.garden[other].is_tree() { (old @yard).garden[other] is :hole | :tree(_, _) }
+  claim if lawful.is_forbidden(old self, tool, spot) { fails }
+
+  // Fair work is accepted, and does what was asked.
+  claim if lawful.fair_result(old self, tool, spot) is some(tile) {
+    succeeds
+      and @yard.garden[spot] == if @is_all_planted() { older_by(grown_age, tile) } else { tile }
   }
 
-  // Until the job is over, a fair move is accepted, and does what was asked.
-  spec is_open = (old self).standing() is :laying_out | :ready_to_plant
-  spec was = (old @yard).garden[spot]
-  spec is_old_hole = old @challenge is some(open) and open.garden[spot] == :hole
-  claim if not is_open or is_old_hole { fails }
-  claim if is_open and tool is :sapling(species) and was == :hole and not is_old_hole {
-    succeeds and @yard.garden[spot] == :tree(species, if @is_all_planted() { grown_age } else { 0 })
-  }
-
-  claim if is_open and tool is :piece(piece) and (old self).has_room_for(piece, spot) {
-    succeeds and @yard.garden[spot] == :piece(piece)
-  }
-
-  claim if is_open
-      and was is :piece(piece)
-      and (old self).was_lawn(spot)
-      and (tool == :rake or tool == :piece(piece)) {
-    succeeds and @yard.garden[spot] == :lawn
-  }
-
-  // Only the rake clears a tree, and only the rake or a piece's own tool takes that piece away.
-  claim if tool != :rake and (was.is_tree() or (was is :piece(piece) and tool != :piece(piece))) {
-    fails
-  }
-
-  claim every other: Spot {
-    (from, to) = ((old @yard).garden[other], @yard.garden[other])
-    to == from
-      or (other == spot and to != :hole)
-      or (@is_all_planted() and from is :tree(species, _) and to == :tree(species, grown_age))
-      or (old @challenge is some(open)
-        and @challenge is none
-        and to == cleared(open.garden[other], from))
-  }
-
-  // A challenge is won just as its last flag is planted. The barrow's pieces go, and it's counted.
-  claim if old @challenge is some(open)
-      and every flag in open.puzzle.flags { @yard.garden[flag].is_tree() } {
-    is_gold = @pieces_used <= open.puzzle.answer.size
-    @challenge is none
-      and @prize == if is_gold { Rosette.gold } else { Rosette.silver }
-      and @tally.wins == old @tally.wins + 1
-      and @tally.golds == old @tally.golds + Int(is_gold)
-      and every other: Spot {
-        open.garden[other] != :lawn or @yard.garden[other] is not :piece(_)
-      }
-  } else {
-    @challenge == old @challenge and @tally == old @tally and @prize == old @prize
-  }
+  claim lawful.plants_only_in_holes(old self, self)
+  claim lawful.changes_only(spot, old self, self)
+  claim lawful.wins_just_at_last_flag(old self, self)
 
   terms = @terms() else return @yard.work(tool, spot)
   if @refusal_to_work(terms, tool, spot) is some(refusal) { fail refusal }
+  prove if tool is :piece(piece) and @yard.garden[spot] == :lawn {
+    added(piece, terms.garden, @yard.garden) < terms.barrow.count_of(piece)
+  }
+
   @yard.work(tool, spot)
+  prove keeps_to(terms, @yard.garden, @days_gone)
   if not terms.is_all_planted(@yard.garden) { return }
 
   if @challenge is none {
@@ -243,17 +217,6 @@ pub fn Game.work(edit self, tool: Tool, spot: Spot) {
   } else {
     @prize = challenge.win(edit @challenge, edit @yard, edit @tally, @pieces_used)
   }
-}
-
-pub spec fn Game.was_lawn(self, spot: Spot) -> Bool {
-  if @terms() is some(terms) { terms.garden[spot] == :lawn }
-}
-
-pub spec fn Game.has_room_for(self, piece: Piece, spot: Spot) -> Bool {
-  @yard.garden[spot] == :lawn
-    and not @flags().has(spot)
-    and (@left_in_barrow(piece) else 1) > 0
-    and every bone in @yard.bones { bone.place != :buried(spot) }
 }
 
 // These are the refusals that a job or a challenge adds to the yard's own.
@@ -277,7 +240,7 @@ fn Game.refusal_to_work(self, terms: Terms, tool: Tool, spot: Spot) -> Refusal? 
 
 // Returns the piece or the tree on a spot, or fails with why it can't be picked up.
 pub fn Game.movable_at(self, spot: Spot) -> Tile {
-  claim succeeds == @can_pick_up(spot)
+  claim succeeds == lawful.can_pick_up(self, spot)
   claim if succeeds { result == @yard.garden[spot] }
 
   thing = @yard.movable_at(spot)
@@ -291,7 +254,7 @@ pub fn Game.movable_at(self, spot: Spot) -> Tile {
 }
 
 pub fn Game.move(edit self, from: Spot, to: Spot) {
-  claim succeeds == (old self).can_move(from, to)
+  claim succeeds == lawful.can_move(old self, from, to)
   claim if fails { identical(self, old self) }
 
   // The thing goes where it was asked to, and leaves lawn behind. Nothing else changes.
@@ -301,7 +264,6 @@ pub fn Game.move(edit self, from: Spot, to: Spot) {
   }
 
   claim identical(self, Game { ..old self, yard: @yard })
-  claim @yard.bones == (old @yard).bones
 
   // No piece or tree is added or lost. A tree of another age would be another tile.
   claim every kind: Tile {
@@ -318,24 +280,6 @@ pub fn Game.move(edit self, from: Spot, to: Spot) {
   thing = @movable_at(from)
   if @terms()?.refusal_to_move(@yard.garden, thing, to) is some(refusal) { fail refusal }
   @yard.move(from, to)
-}
-
-pub spec fn Game.can_pick_up(self, spot: Spot) -> Bool {
-  @yard.garden[spot] is :piece(_) | :tree(_, _)
-    and @standing() is :laying_out | :ready_to_plant
-    and @was_lawn(spot)
-    and not @flags().has(spot)
-}
-
-// A flag takes only a tree, and only while some other flag is still without one.
-pub spec fn Game.can_move(self, from: Spot, to: Spot) -> Bool {
-  @can_pick_up(from)
-    and @yard.can_move(from, to)
-    and @was_lawn(to)
-    and if @flags().has(to) {
-      @yard.garden[from].is_tree()
-        and any flag in @flags() { flag != to and not @yard.garden[flag].is_tree() }
-    }
 }
 
 // Plays a day. It's none if the job has no more days, or needs no more holes.
@@ -401,33 +345,4 @@ pub fn Game.give_up(edit self) -> Bool {
   }
 
   challenge.end(edit @challenge, edit @yard) is not none
-}
-
-// A move starts the garden over, or uses a tool, or plays one day.
-pub spec fn is_one_move(before: Game, after: Game) -> Bool {
-  after.name == before.name
-    and (after.is_fresh() or is_gardening(before, after) or is_one_day(before, after))
-}
-
-pub spec fn Game.is_fresh(self) -> Bool {
-  plan = @plot().plan
-  @days_gone == 0
-    and @pieces_used == 0
-    and @yard.garden == plan.garden
-    and every i, spot in plan.bones { @yard.bones[i].place == :buried(spot) }
-}
-
-// No day goes by, no bone moves, no hole is made, and any new tree is in a hole.
-pub spec fn is_gardening(before: Game, after: Game) -> Bool {
-  after.days_gone == before.days_gone
-    and after.yard.bones == before.yard.bones
-    and every spot: Spot {
-      (was, now) = (before.yard.garden[spot], after.yard.garden[spot])
-      was == :hole or (now != :hole and (was.is_tree() or not now.is_tree()))
-    }
-}
-
-pub spec fn is_one_day(before: Game, after: Game) -> Bool {
-  after.days_gone == before.days_gone + 1
-    and any day: Outing { day.before == before.yard and day.is_followed_by(after.yard) }
 }
