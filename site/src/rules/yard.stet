@@ -102,19 +102,9 @@ pub data Dig { choice: Choice, outcome: Outcome }
 
 // The dog walks to the spot that he thinks best, and digs. It's none if he can't reach any lawn.
 pub fn Yard.dig(edit self) -> Dig? {
-  claim if result is some(dig) {
-    (old self).search().is_best(dig.choice) and @dog == dig.choice.goal
-  }
-
+  claim if result is some(dig) { is_dig(old self, dig, self) }
   claim if result is none {
     identical(self, old self) and every choice: Choice { not @search().allows(choice) }
-  }
-
-  claim if result is not none { (@garden[@dog] == :hole) == not (old self).is_carrying() }
-  claim only_the_dog_moved_bones(old self, self)
-  claim if result is some(dig) { is_dig(old self, dig, self) }
-  claim every spot: Spot {
-    @garden[spot] == (old @garden)[spot] or (spot == @dog and @garden[spot] == :hole)
   }
 
   choice = try @search().choose()
@@ -158,9 +148,15 @@ pub spec fn bones_agree_with(outcome: Outcome, before: Yard, after: Yard) -> Boo
     }
 }
 
+// This is the brief's rule about bones, which would catch a slip in `is_dig`.
+pub proof fn bones_move_only_when_carried(before: Yard, dig: Dig, after: Yard) {
+  require is_dig(before, dig, after)
+  claim only_the_dog_moved_bones(before, after)
+}
+
 // There are as many bones as before. Each is where it was, or he has picked it up from under his
 // feet, or he has carried it to where he stands and buried it.
-pub spec fn only_the_dog_moved_bones(before: Yard, after: Yard) -> Bool {
+spec fn only_the_dog_moved_bones(before: Yard, after: Yard) -> Bool {
   after.bones.size == before.bones.size and every i, bone in before.bones {
     (from, to) = (bone.place, after.bones[i].place)
     from == to
