@@ -34,8 +34,8 @@ claim before play.move_on_to(next) {
 // Nothing goes round a job's limits, or saves in any other way. Setting a challenge tries pieces
 // and outings on copies of the yard.
 claim never uses Game.let_out except [play.let_out]
-claim never uses Game.work except [play.use_tool, play.try_tool]
-claim never uses Game.move except [play.use_tool, play.try_tool]
+claim never uses Game.work except [play.effect_of_choosing]
+claim never uses Game.move except [play.effect_of_choosing]
 claim never uses Game.set_challenge except [play.set_challenge]
 claim never uses Game.give_up except [play.give_up]
 claim never uses Yard.dig except [Game.let_out, Game.set_challenge]

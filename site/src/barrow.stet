@@ -17,7 +17,7 @@ pub view Barrow() {
 }
 
 view ToolButton(tool: Tool) {
-  live left = if tool is :piece(piece) { play.game.left_in_barrow(piece) } else { none }
+  live left = if tool is :on_spot(:piece(piece)) { play.game.left_in_barrow(piece) } else { none }
 
   <button
     class="tool"
@@ -35,9 +35,11 @@ fn draw_icon(canvas: HTMLCanvasElement, tool: Tool) {
   pen = canvas.get_context("2d") else return
   middle = Point { x: 48.0, y: 52.0 }
   match tool {
-    :piece(piece) => at(pen, middle, () => grounds.draw_tile(pen, :piece(piece)), scale: 1.15)
-    :sapling(species) => at(pen, middle, () => grounds.draw_tile(pen, :tree(species, grown_age)))
-    :rake => at(pen, middle, () => props.rake(pen), turn: 0.6)
+    :on_spot(:piece(piece)) =>
+      at(pen, middle, () => grounds.draw_tile(pen, :piece(piece)), scale: 1.15)
+    :on_spot(:sapling(species)) =>
+      at(pen, middle, () => grounds.draw_tile(pen, :tree(species, grown_age)))
+    :on_spot(:rake) => at(pen, middle, () => props.rake(pen), turn: 0.6)
     :move => at(pen, middle, () => props.arrows(pen))
   }
 }

@@ -72,7 +72,7 @@ fn press_key(event: KeyEvent) {
     "ArrowRight" => play.move_cursor(1, 0)
     "ArrowUp" => play.move_cursor(0, -1)
     "ArrowDown" => play.move_cursor(0, 1)
-    "Enter" | " " => if not event.repeat { play.use_tool() }
+    "Enter" | " " => if not event.repeat { play.choose_at_cursor() }
     else => return
   }
 

@@ -49,7 +49,7 @@ pub live tool = @picked_tool else likeliest_tool()
 pub live beat = playback.beat else acting.waiting_in(@game.yard)
 
 // This is the game as it would be if the tool put something down at the cursor.
-pub live preview: Game? = try_tool()
+pub live preview: Game? = preview_at_cursor()
 
 // The page's tests check these after every event.
 tested claim @game.tools().has(@tool)
@@ -71,22 +71,10 @@ fn is_morning_after_outing() -> Bool {
 fn likeliest_tool() -> Tool {
   is_planting_time = @game.flags_with_holes() > 0 and not playback.is_playing
   if is_planting_time and @game.terms() is some(terms) {
-    :sapling(terms.species else :apple)
+    :on_spot(:sapling(terms.species else :apple))
   } else {
     @game.tools()[0]
   }
-}
-
-fn try_tool() -> Game? {
-  spot = try @cursor
-  if not @shows_preview or playback.is_playing { return none }
-  var trial = @game
-  apply_tool(edit trial, spot) catch _ { return none }
-  if trial.yard.garden[spot] == :lawn { none } else { trial }
-}
-
-fn apply_tool(edit changed: Game, spot: Spot) {
-  if @in_hand is some(from) { changed.move(from, spot) } else { changed.work(@tool, spot) }
 }
 
 pub fn pick(chosen: Tool) {
@@ -117,19 +105,50 @@ pub fn move_cursor(across: Int, down: Int) {
   point_at(grid.spot_at(grid.column_of(from) + across, grid.row_of(from) + down) else from)
 }
 
-pub fn use_tool() {
-  spot = @cursor else return
-  if playback.is_playing { return }
-  @shows_preview = false
-  if @in_hand == spot { return let_go() }
-  if @tool == :move and @in_hand is none { return pick_up(spot) }
+type Effect = changes(Game) | picks_up | lets_go
+
+// This is all that choosing a spot can do. It fails with the reason if the choice is refused.
+fn effect_of_choosing(spot: Spot) -> Effect {
   var next = @game
-  apply_tool(edit next, spot) catch why {
+  match (@tool, @in_hand) {
+    (:on_spot(tool), _) => next.work(tool, spot)
+    (:move, none) => {
+      _ = next.movable_at(spot)
+      return :picks_up
+    }
+    (:move, some(from)) if from == spot => return :lets_go
+    (:move, some(from)) => next.move(from, spot)
+  }
+
+  :changes(next)
+}
+
+fn choose(spot: Spot) {
+  @refusal = none
+  effect = effect_of_choosing(spot) catch why {
     @refusal = why
     return
   }
 
-  move_on_to(next)
+  match effect {
+    :changes(next) => move_on_to(next)
+    :picks_up => @in_hand = spot
+    :lets_go => let_go()
+  }
+}
+
+fn preview_at_cursor() -> Game? {
+  spot = try @cursor
+  if not @shows_preview or playback.is_playing { return none }
+  effect = effect_of_choosing(spot) catch _ { return none }
+  if effect is :changes(next) and next.yard.garden[spot] != :lawn { next } else { none }
+}
+
+pub fn choose_at_cursor() {
+  spot = @cursor else return
+  if playback.is_playing { return }
+  @shows_preview = false
+  choose(spot)
 }
 
 pub fn press_at(spot: Spot?) { @pressed = spot }
@@ -140,21 +159,11 @@ pub fn release() {
   if @tool == :move and @in_hand is none and start != @cursor {
     from = start else return
     if @cursor is none or playback.is_playing { return }
-    pick_up(from)
+    choose(from)
     if @in_hand is none { return }
   }
 
-  use_tool()
-}
-
-fn pick_up(spot: Spot) {
-  _ = @game.movable_at(spot) catch why {
-    @refusal = why
-    return
-  }
-
-  @in_hand = spot
-  @refusal = none
+  choose_at_cursor()
 }
 
 // Leaves what's in hand where it was, calls off any drag, and forgets any refusal.

@@ -1,7 +1,7 @@
 import random
 import ./rules/helpers { at, yard_of }
 import ./rules/outing
-import ./rules/tools { Tool }
+import ./rules/tools { SpotTool }
 
 fn outlook_with(trees: Int) -> Text {
   var garden: Garden = [Tile.lawn; grid.spot_count]
@@ -46,7 +46,7 @@ test "the advice for a garden with no challenge fits what's in the way" {
 }
 
 // Tries some tools on each spot that `is_wanted` picks, and then sees whether he digs.
-fn digs_after(take yard: Yard, tools: [Tool], is_wanted: fn(Tile) -> Bool) -> Bool {
+fn digs_after(take yard: Yard, tools: [SpotTool], is_wanted: fn(Tile) -> Bool) -> Bool {
   for spot in 0..grid.spot_count {
     if not is_wanted(yard.garden[spot]) { continue }
     for tool in tools { yard.work(tool, spot) }
@@ -58,7 +58,7 @@ fn digs_after(take yard: Yard, tools: [Tool], is_wanted: fn(Tile) -> Bool) -> Bo
 test "with nowhere to dig, he's advised just what would let him dig again" {
   set_time_limit(120s)
   cramped = yard_of("K @ . 1 . 2 ." + " ~".repeat(70))
-  tools: List<Tool> = [:rake, :piece(:hedge), :piece(:path), :sapling(:apple)]
+  tools: List<SpotTool> = [:rake, :piece(:hedge), :piece(:path), :sapling(:apple)]
   var rng = random.new(1), seen = Set<(Bool, Bool, Bool)>()
   for _ in 0..60 {
     var yard = cramped

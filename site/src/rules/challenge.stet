@@ -38,7 +38,12 @@ pub fn end(edit open: Challenge?, edit yard: Yard) -> Challenge? {
 }
 
 // Ends the open challenge as a win, and counts it. Returns its rosette.
-pub fn win(edit open: Challenge?, edit yard: Yard, edit tally: Tally, pieces_used: Int) -> Rosette? {
+pub fn win(
+  edit open: Challenge?,
+  edit yard: Yard,
+  edit tally: Tally,
+  pieces_used: Int,
+) -> Rosette? {
   won = try end(edit open, edit yard)
   prize = won.terms().rosette_for(pieces_used)
   tally = Tally { wins: tally.wins + 1, golds: tally.golds + Int(prize == :gold) }

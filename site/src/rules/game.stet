@@ -9,7 +9,7 @@ import ./plots { Plot, PlotName }
 import ./puzzle
 import ./setter
 import ./terms { Rosette, Standing, Terms, added, keeps_to, only_lawn_changed, pieces_added }
-import ./tools { Refusal, Tool }
+import ./tools { Refusal, SpotTool, Tool }
 import ./yard { Appeal, Yard, cleared, older_by }
 
 pub type Game {
@@ -174,20 +174,20 @@ pub fn Game.tools(self) -> List<Tool> {
   var tools = List<Tool>()
   terms = @terms()
   for piece in Piece.all {
-    if terms?.barrow.has(piece) else true { tools.push(:piece(piece)) }
+    if terms?.barrow.has(piece) else true { tools.push(:on_spot(:piece(piece))) }
   }
 
   for species in Species.all {
-    if (terms?.species else species) == species { tools.push(:sapling(species)) }
+    if (terms?.species else species) == species { tools.push(:on_spot(:sapling(species))) }
   }
 
-  tools.push(:rake)
+  tools.push(:on_spot(:rake))
   tools.push(:move)
   tools
 }
 
 // Uses a tool on one spot. Planting the last flag finishes a job, or wins a challenge.
-pub fn Game.work(edit self, tool: Tool, spot: Spot) {
+pub fn Game.work(edit self, tool: SpotTool, spot: Spot) {
   claim if fails { identical(self, old self) }
   claim if lawful.is_forbidden(old self, tool, spot) { fails }
 
@@ -220,7 +220,7 @@ pub fn Game.work(edit self, tool: Tool, spot: Spot) {
 }
 
 // These are the refusals that a job or a challenge adds to the yard's own.
-fn Game.refusal_to_work(self, terms: Terms, tool: Tool, spot: Spot) -> Refusal? {
+fn Game.refusal_to_work(self, terms: Terms, tool: SpotTool, spot: Spot) -> Refusal? {
   standing = terms.standing(@yard.garden, @days_gone)
   if standing == :finished { return :job_finished }
   if standing == :out_of_days { return :out_of_days }

@@ -1,6 +1,6 @@
 import ./helpers { at }
 
-const pot = Tool.piece(:pot)
+const pot = SpotTool.piece(:pot)
 
 test "a job goes from laying out to planting to finished, and then its trees are grown" {
   var game = Game(:behind_the_pot)
@@ -27,7 +27,7 @@ test "a job that runs out of days can't go on" {
 
 test "the barrow runs out, and a piece that's picked up goes back in it" {
   var game = Game(:behind_the_pot)
-  expect game.tools() == [pot, :sapling(:apple), :rake, :move]
+  expect game.tools() == [:on_spot(pot), :on_spot(:sapling(:apple)), :on_spot(:rake), :move]
   expect game.work(:piece(:gnome), at("D2")) fails Refusal.none_left
   game.work(pot, at("D2"))
   expect game.work(pot, at("E4")) fails Refusal.none_left
@@ -37,7 +37,7 @@ test "the barrow runs out, and a piece that's picked up goes back in it" {
 
 test "a neighbor's own pieces and flags are left alone" {
   var game = Game(:behind_the_pot)
-  expect game.work(each(pot, Tool.rake), at("I6")) fails Refusal.not_yours
+  expect game.work(each(pot, SpotTool.rake), at("I6")) fails Refusal.not_yours
   expect game.work(pot, at("E3")) fails Refusal.kept_for_tree
 }
 
@@ -85,7 +85,7 @@ test "eight challenges in a row are won for gold by their answers, whatever is p
 test "a challenge's barrow has its answer and two more pieces, and any species is on offer" {
   game = challenged(Game(:own_garden))
   expect Piece.all.sum(piece => game.left_in_barrow(piece) else 99) == answer_of(game).size + 2
-  expect game.tools().count(tool => tool is :sapling(_)) == 3
+  expect game.tools().count(tool => tool is :on_spot(:sapling(_))) == 3
 }
 
 test "a spare piece that's out on the day earns silver, even if it's picked up again" {
@@ -108,8 +108,11 @@ test "what was there stays put through a challenge, and a young tree goes on gro
   game.work(:sapling(:maple), at("J3"))
   game.work(pot, at("A7"))
   expect game.set_challenge()
-  expect game.work(each(pot, Tool.rake), at(each("A7", "J3"))) fails Refusal.was_there
-  expect game.work(each(pot, Tool.rake, Tool.sapling(:apple)), at("C4")) fails Refusal.old_hole
+  expect game.work(each(pot, SpotTool.rake), at(each("A7", "J3"))) fails Refusal.was_there
+  expect game.work(
+    each(pot, SpotTool.rake, SpotTool.sapling(:apple)),
+    at("C4"),
+  ) fails Refusal.old_hole
   flag = game.flags()[0]
   answer = answer_of(game)
   lay_answer(edit game)

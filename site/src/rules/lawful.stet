@@ -6,7 +6,7 @@ import ./garden { Piece, Tile, grown_age }
 import ./grid { Spot }
 import ./outing { Outing }
 import ./terms { Rosette }
-import ./tools { Tool }
+import ./tools { SpotTool }
 import ./yard { cleared }
 
 spec fn is_open(game: Game) -> Bool { game.standing() is :laying_out | :ready_to_plant }
@@ -28,7 +28,7 @@ spec fn has_room_for(game: Game, piece: Piece, spot: Spot) -> Bool {
 
 // No tool works once the job is over, or on an old hole. Only the rake clears a tree, and only the
 // rake or a piece's own tool takes that piece away.
-pub spec fn is_forbidden(game: Game, tool: Tool, spot: Spot) -> Bool {
+pub spec fn is_forbidden(game: Game, tool: SpotTool, spot: Spot) -> Bool {
   was = game.yard.garden[spot]
   not is_open(game)
     or is_old_hole(game, spot)
@@ -37,7 +37,7 @@ pub spec fn is_forbidden(game: Game, tool: Tool, spot: Spot) -> Bool {
 
 // Until the job is over, it's fair to plant in a new hole, to put a piece down where there's room,
 // or to put one back in the barrow. This is what that leaves on the spot, or none for other work.
-pub spec fn fair_result(game: Game, tool: Tool, spot: Spot) -> Tile? {
+pub spec fn fair_result(game: Game, tool: SpotTool, spot: Spot) -> Tile? {
   if not is_open(game) { return none }
   match (tool, game.yard.garden[spot]) {
     (:sapling(species), :hole) if not is_old_hole(game, spot) => :tree(species, 0)
@@ -54,8 +54,8 @@ pub spec fn plants_only_in_holes(before: Game, after: Game) -> Bool {
   }
 }
 
-// One spot changes, and not into a hole. Elsewhere, a finished job's trees may grow, or the pieces of
-// a challenge that has ended may go.
+// One spot changes, and not into a hole. Elsewhere, a finished job's trees may grow, or the pieces
+// of a challenge that has ended may go.
 pub spec fn changes_only(spot: Spot, before: Game, after: Game) -> Bool {
   every other: Spot {
     (from, to) = (before.yard.garden[other], after.yard.garden[other])
@@ -77,9 +77,13 @@ pub spec fn wins_just_at_last_flag(before: Game, after: Game) -> Bool {
       and after.prize == if is_gold { Rosette.gold } else { Rosette.silver }
       and after.tally.wins == before.tally.wins + 1
       and after.tally.golds == before.tally.golds + Int(is_gold)
-      and every spot: Spot { open.garden[spot] != :lawn or after.yard.garden[spot] is not :piece(_) }
+      and every spot: Spot {
+        open.garden[spot] != :lawn or after.yard.garden[spot] is not :piece(_)
+      }
   } else {
-    after.challenge == before.challenge and after.tally == before.tally and after.prize == before.prize
+    after.challenge == before.challenge
+      and after.tally == before.tally
+      and after.prize == before.prize
   }
 }
 

@@ -1,5 +1,5 @@
 import ./helpers { at, yard_of }
-import ./tools { Tool }
+import ./tools { SpotTool }
 
 fn story(outing: Outing) -> Text {
   outing.stops
@@ -48,7 +48,7 @@ test "a sapling is grown after three nights" {
 }
 
 test "whatever the gardener does, each day ends with the dog at home" (
-  days: List<List<(Tool, Spot)>>,
+  days: List<List<(SpotTool, Spot)>>,
 ) {
   var yard = yard_of(row_of_pots)
   for jobs in days {

@@ -61,10 +61,11 @@ test "gold allows no more pieces than its answer takes, and the tools on offer a
   game = play(name, gold_answer(name))
   expect game.pieces_used == job.par and game.days_gone == job.days
   for piece in Piece.all {
-    expect game.tools().has(:piece(piece)) == job.barrow.has(piece)
+    expect game.tools().has(:on_spot(:piece(piece))) == job.barrow.has(piece)
   }
 
-  expect game.tools().filter(tool => tool is not :piece(_)) == [:sapling(job.species), :rake, :move]
+  expect game.tools().filter(tool => tool is not :on_spot(:piece(_)))
+    == [:on_spot(:sapling(job.species)), :on_spot(:rake), :move]
 }
 
 fn hint_of(name: PlotName) -> Text { name.plot().job?.hint else panic("it's a job") }

@@ -1,7 +1,7 @@
 import ./garden { Tile }
 import ./helpers { at, yard_of }
 import ./plots { PlotName }
-import ./tools { Tool }
+import ./tools { SpotTool }
 
 // These three are a plain model of fairness, from the ticket's words. They don't use puzzle.stet.
 fn with_pieces(yard: Yard, layout: [Placing]) -> Yard {
@@ -100,7 +100,8 @@ test "in a garden laid out at random, the last resort finds a puzzle just if the
   var yard = own_yard(), rng = random.new(seed)
   for _ in 0..seed {
     for _ in 0..4 {
-      tool = rng.choice([Tool.sapling(:maple), :piece(Piece.all[rng.below(8)])]) else panic("two")
+      tool =
+        rng.choice([SpotTool.sapling(:maple), :piece(Piece.all[rng.below(8)])]) else panic("two")
       yard.work(tool, rng.below(spot_count)) catch _ { continue }
     }
 

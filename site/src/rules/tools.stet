@@ -1,9 +1,11 @@
 // What the gardener can do to a spot.
 import ./garden { Piece, Species, Tile }
 
-// The rake clears things away and fills holes. There's no tool that digs. Move alone takes two
-// spots, so its work is done by `Game.move`.
-pub type Tool = piece(Piece) | sapling(Species) | rake | move
+// These each do their work on one spot. The rake clears things away and fills holes. None digs.
+pub type SpotTool = piece(Piece) | sapling(Species) | rake
+
+// These are what the player picks from. Move takes two spots.
+pub type Tool = on_spot(SpotTool) | move
 
 pub table Refusal | words: Str {
   needs_hole      | "A tree can only go in a hole that Mungo has dug."
@@ -11,7 +13,6 @@ pub table Refusal | words: Str {
   is_occupied     | "There's something there already."
   is_clear        | "There's nothing there to clear."
   nothing_to_move | "There's nothing there to pick up."
-  needs_two_spots | "A move needs a second spot."
   is_his          | "That belongs to Mungo."
   bone_below      | "There's a bone under there, and only Mungo may move it."
   not_yours       | "That isn't yours to move."
@@ -26,15 +27,15 @@ pub table Refusal | words: Str {
 
 pub fn Tool.label(self) -> Str {
   match self {
-    :piece(piece) => piece.label
-    :sapling(species) => species.label
-    :rake => "Rake"
+    :on_spot(:piece(piece)) => piece.label
+    :on_spot(:sapling(species)) => species.label
+    :on_spot(:rake) => "Rake"
     :move => "Move"
   }
 }
 
 // Returns what the tile becomes. A piece's own tool picks it up again.
-pub fn Tool.used_on(self, tile: Tile) -> Tile {
+pub fn SpotTool.used_on(self, tile: Tile) -> Tile {
   match (self, tile) {
     (_, :kennel | :mat) => fail Refusal.is_his
     (:sapling(species), :hole) => :tree(species, 0)
@@ -45,7 +46,6 @@ pub fn Tool.used_on(self, tile: Tile) -> Tile {
     (:piece(_), _) => fail Refusal.is_occupied
     (:rake, :lawn) => fail Refusal.is_clear
     (:rake, _) => :lawn
-    (:move, _) => fail Refusal.needs_two_spots
   }
 }
 

@@ -5,7 +5,7 @@ import ./garden { Age, Garden, Piece, Tile, grown_age }
 import ./grid { Spot }
 import ./memory { Memory, memorize }
 import ./plan { Plan }
-import ./tools { Refusal, Tool }
+import ./tools { Refusal, SpotTool }
 import ./walking { Distances }
 
 pub type Place = buried(Spot) | carried
@@ -216,7 +216,7 @@ pub spec fn older_by(nights: Age, tile: Tile) -> Tile {
 }
 
 // The gardener uses a tool on one spot.
-pub fn Yard.work(edit self, tool: Tool, spot: Spot) {
+pub fn Yard.work(edit self, tool: SpotTool, spot: Spot) {
   claim identical(self, Yard { ..old self, garden: @garden })
   claim every other: Spot { other == spot or @garden[other] == (old @garden)[other] }
   claim if fails { identical(self, old self) }

@@ -69,7 +69,7 @@ test "a tree goes only in a hole" {
   expect yard.garden[at("D2")] == :tree(:apple, 0)
 }
 
-test "no tool touches a bone, the kennel or the mat" (tool: Tool) {
+test "no tool touches a bone, the kennel or the mat" (tool: SpotTool) {
   var yard = yard_of(twin_corners)
   expect yard.work(tool, at("H3")) fails Refusal.bone_below
   expect yard.work(tool, at("A1")) fails Refusal.is_his
@@ -79,7 +79,7 @@ test "no tool touches a bone, the kennel or the mat" (tool: Tool) {
 test "a piece is picked up by its own tool or the rake, and isn't replaced by another" {
   var yard = yard_of(twin_corners)
   expect yard.work(:piece(:gnome), at("D3")) fails Refusal.is_occupied
-  yard.work(each(Tool.piece(:pot), Tool.rake), at("D3"))
+  yard.work(each(SpotTool.piece(:pot), SpotTool.rake), at("D3"))
   expect yard.garden[at("D3")] == :lawn
 }
 
