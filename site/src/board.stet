@@ -110,10 +110,10 @@ pub view Board() {
     on.pointermove={if not event.touch { play.point_at(spot_of(event)) }}
     on.pointerleave={play.point_at(none)}
     // A tap sends this too, just where its click lands, and a swipe doesn't.
-    on.mousedown={if event.button == 0 { play.press_at(spot_of(event)) }}
+    on.mousedown={if event.button == 0 { play.start_press(spot_of(event)) }}
     on.click={
       play.point_at(spot_of(event))
-      play.release()
+      play.end_press()
     }
     on.focus={play.show_preview(true)}
     on.blur={play.show_preview(false)}

@@ -13,6 +13,12 @@ import ./rules/tools { Refusal, Tool }
 
 const save_key = "terrier"
 
+// Only Move uses the hand. It's `pressing` from when the mouse goes down on a spot, which may start
+// a drag. A thing that it's `holding` stands on its spot until it's put down.
+type Hand = empty | pressing(Spot) | holding(Spot)
+
+type Effect = changes(Game) | picks_up | lets_go
+
 live saved = storage.slot(
   save_key,
   Progress {},
@@ -29,13 +35,8 @@ pub var cursor: Spot? = none
 pub var refusal: Refusal? = none
 pub var shows_matches = true
 
-// This is the spot of the thing that Move has picked up. It stands there until it's put down.
-pub var in_hand: Spot? = none
-
-// This is where the mouse went down, until it's let go or the drag is called off.
-var pressed: Spot? = none
-
 var picked_tool: Tool? = none
+var hand = Hand.empty
 var shows_preview = true
 var game_with_no_challenge: Game? = none
 var history = undo.History<Game>.new()
@@ -44,6 +45,7 @@ pub live can_undo = @history.can_undo()
 pub live is_untouched = @game == Game(@game.name)
 pub live found_no_challenge = @game_with_no_challenge == @game
 pub live tool = @picked_tool else likeliest_tool()
+pub live in_hand: Spot? = if @hand is :holding(spot) { spot } else { none }
 
 // This is what's on show, which lags behind the game while an outing is acted out.
 pub live beat = playback.beat else acting.waiting_in(@game.yard)
@@ -105,8 +107,6 @@ pub fn move_cursor(across: Int, down: Int) {
   point_at(grid.spot_at(grid.column_of(from) + across, grid.row_of(from) + down) else from)
 }
 
-type Effect = changes(Game) | picks_up | lets_go
-
 // This is all that choosing a spot can do. It fails with the reason if the choice is refused.
 fn effect_of_choosing(spot: Spot) -> Effect {
   var next = @game
@@ -132,7 +132,7 @@ fn choose(spot: Spot) {
 
   match effect {
     :changes(next) => move_on_to(next)
-    :picks_up => @in_hand = spot
+    :picks_up => @hand = :holding(spot)
     :lets_go => let_go()
   }
 }
@@ -151,25 +151,32 @@ pub fn choose_at_cursor() {
   choose(spot)
 }
 
-pub fn press_at(spot: Spot?) { @pressed = spot }
-
-// Ends a press at the cursor. With Move and an empty hand, a drag chooses both of its spots.
-pub fn release() {
-  start = @pressed.take()
-  if @tool == :move and @in_hand is none and start != @cursor {
-    from = start else return
-    if @cursor is none or playback.is_playing { return }
-    choose(from)
-    if @in_hand is none { return }
+pub fn start_press(spot: Spot?) {
+  if can_drag() {
+    @hand = if spot is some(from) { :pressing(from) } else { :empty }
   }
+}
 
-  choose_at_cursor()
+// A drag chooses both of its spots, and any other press chooses the spot where it ends.
+pub fn end_press() {
+  if not can_drag() { return choose_at_cursor() }
+
+  // The hand is empty already if the press began outside the garden, or was called off.
+  :pressing(from) = replace(edit @hand, :empty) else return
+  if from == @cursor { choose_at_cursor() } else { drag_to_cursor(from) }
+}
+
+fn can_drag() -> Bool { @tool == :move and @in_hand is none }
+
+fn drag_to_cursor(from: Spot) {
+  if @cursor is none or playback.is_playing { return }
+  choose(from)
+  if @in_hand is not none { choose_at_cursor() }
 }
 
 // Leaves what's in hand where it was, calls off any drag, and forgets any refusal.
 pub fn let_go() {
-  @in_hand = none
-  @pressed = none
+  @hand = :empty
   @refusal = none
 }
 
