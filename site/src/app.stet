@@ -13,15 +13,15 @@ import ./playback
 import ./rules/game { Game }
 import ./rules/yard { Yard }
 
-// Whichever handler starts an outing, it's one that the rules have played, and the game has moved
+// Whichever handler starts an outing, it's one that the rules have played, and the game has gone
 // on to that outing's morning.
 claim before playback.start(outing) {
-  any Game.let_out(morning) returned some(day) { day == outing and play.move_on_to(morning) called }
+  any Game.let_out(morning) returned some(day) { day == outing and play.change_to(morning) called }
 }
 
-// In your own garden, a move that isn't a tool's work, an outing, or the start or end of a
+// In your own garden, a change that isn't a tool's work, an outing, or the start or end of a
 // challenge needs your yes.
-claim before play.move_on_to(next) {
+claim before play.change_to(next) {
   next.name != :own_garden
     or Game.work returned _
     or Game.move returned _
@@ -52,7 +52,7 @@ fn obey(shortcut: Shortcut) {
   match shortcut {
     :let_out => play.let_out()
     :skip => playback.skip_to_end()
-    :next_tool => play.pick_next()
+    :next_tool => play.pick_next_tool()
     :undo => play.step_back()
     :gardens => @shows_gallery = true
     :help => @shows_help = true

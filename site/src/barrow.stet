@@ -23,7 +23,7 @@ view ToolButton(tool: Tool) {
     class="tool"
     class.spent={@left == 0}
     aria-pressed={play.tool == tool}
-    on.click={play.pick(tool)}
+    on.click={play.pick_tool(tool)}
   >
     <canvas width="96" height="96" aria-hidden="true" on.mount={draw_icon(element, tool)}></canvas>
     <span>{tool.label()}</span>

@@ -183,7 +183,7 @@ test "the notice shows just if something is lost, wherever the damage is and how
   tab.reload()
   expect tab.is_visible(damage_notice) == (damage != :nothing)
 
-  // It outlasts the move that saves over the damage, but isn't given again on the next visit.
+  // It outlasts the change that saves over the damage, but isn't given again on the next visit.
   click_spot(tab, "A2")
   expect tab.is_visible(damage_notice) == (damage != :nothing)
   tab.reload()

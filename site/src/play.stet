@@ -79,16 +79,16 @@ fn likeliest_tool() -> Tool {
   }
 }
 
-pub fn pick(chosen: Tool) {
+pub fn pick_tool(chosen: Tool) {
   if chosen != @tool { let_go() }
   @picked_tool = chosen
   @refusal = none
 }
 
-pub fn pick_next() {
+pub fn pick_next_tool() {
   choices = @game.tools()
-  place = choices.find(@tool) else panic("the tool in hand is one of this garden's")
-  pick(choices[(place + 1) % choices.size])
+  place = choices.find(@tool) else panic("the picked tool is one of this garden's")
+  pick_tool(choices[(place + 1) % choices.size])
 }
 
 pub fn show_matches(is_on: Bool) { @shows_matches = is_on }
@@ -131,7 +131,7 @@ fn choose(spot: Spot) {
   }
 
   match effect {
-    :changes(next) => move_on_to(next)
+    :changes(next) => change_to(next)
     :picks_up => @hand = :holding(spot)
     :lets_go => let_go()
   }
@@ -184,7 +184,7 @@ pub fn let_out() {
   if playback.is_playing { return }
   var next = @game
   day = next.let_out() else return
-  move_on_to(next)
+  change_to(next)
   playback.start(day)
   if @game.terms() is not none { @picked_tool = none }
 }
@@ -197,14 +197,14 @@ pub fn set_challenge() {
     return
   }
 
-  move_on_to(next)
+  change_to(next)
   @picked_tool = none
 }
 
 pub fn give_up() {
   if playback.is_playing { return }
   var next = @game
-  if next.give_up() { move_on_to(next) }
+  if next.give_up() { change_to(next) }
 }
 
 // A job takes minutes to do again, but your own garden may have taken weeks.
@@ -212,7 +212,7 @@ pub action start_over() {
   skip if running
 
   if @game.name == :own_garden and not await agrees_to_clear() { return }
-  move_on_to(Game(@game.name))
+  change_to(Game(@game.name))
   forget_the_day()
 }
 
@@ -254,8 +254,8 @@ fn follow_other_tab() {
   if latest != @game { take_up(latest) }
 }
 
-// Changes the game by one step that can be undone.
-fn move_on_to(take next: Game) {
+// Makes one change that Undo can take back.
+fn change_to(take next: Game) {
   proved require lawful.is_one_change(@game, next)
 
   @history.record(@game)

@@ -6,7 +6,7 @@ import ./garden { Piece, Species }
 import ./puzzle { Placing, is_laid_out }
 import ./terms { added, pieces_added }
 
-// Every challenge that's set can be won for gold with its barrow, and no move on the way is
+// Every challenge that's set can be won for gold with its barrow, and nothing on the way is
 // refused.
 pub fn answer_wins_gold(before: Game, species: Species) -> Bool {
   claim succeeds and result
