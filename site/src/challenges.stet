@@ -1,6 +1,7 @@
 // The controls that challenges add to your own garden's card.
 import icons { Icon }
 import ./play
+import ./rules/hindrance
 import ./rules/puzzle { Placing }
 import ./wording
 
@@ -10,7 +11,7 @@ pub view ChallengeButton() {
   } else if play.game.terms() is none {
     <button on.click={play.set_challenge()}><Icon name={icons.flag}/>"Set me a challenge"</button>
     if play.found_no_challenge {
-      <p class="verdict">{wording.no_challenge(play.game.yard)}</p>
+      <p class="verdict">{wording.no_challenge(hindrance.find(play.game.yard))}</p>
     }
   }
 }

@@ -3,13 +3,13 @@ import ./rules/challenge { Tally }
 import ./rules/garden { Garden, Tile, grown_age, grown_trees }
 import ./rules/game { Game }
 import ./rules/grid { Spot }
+import ./rules/hindrance { Hindrance }
 import ./rules/memory { clues_noticed }
 import ./rules/outing { Entry }
 import ./rules/puzzle { Placing }
 import ./rules/tools { Refusal }
-import ./rules/walking { Distances }
 import ./rules/wildlife { Visitor }
-import ./rules/yard { Appeal, Bone, Outcome, Yard }
+import ./rules/yard { Appeal, Bone, Outcome }
 
 fn tile_words(tile: Tile) -> Text {
   match tile {
@@ -129,31 +129,17 @@ pub fn hint(placing: Placing) -> Text {
 }
 
 // Says what to try when no challenge can be found.
-pub fn no_challenge(yard: Yard) -> Text {
-  advice = if yard.search().choose() is none {
-    "Mungo has no lawn in reach to dig. Try {way_to_lawn(yard)}."
-  } else if yard.is_carrying() {
-    "Mungo has a bone in his mouth. Try letting him out to bury it."
-  } else if yard.clues().is_empty() {
-    "Mungo remembers no landmarks for this bone. Try letting him out, so that he thinks of another."
-  } else {
-    "Try letting Mungo out for a day, or raking over some holes and clearing some room."
+pub fn no_challenge(hindrance: Hindrance) -> Text {
+  advice: Text = match hindrance {
+    :no_lawn(reaches_hole, is_cut_off) =>
+      "Mungo has no lawn in reach to dig. Try {remedy(reaches_hole, is_cut_off)}."
+    :bone_in_mouth => "Mungo has a bone in his mouth. Try letting him out to bury it."
+    :no_landmarks => "Mungo remembers no landmarks for this bone. Try letting him out, so that he thinks of another."
+    :nothing_obvious =>
+      "Try letting Mungo out for a day, or raking over some holes and clearing some room."
   }
 
   "There's no fair challenge here just now. {advice}"
-}
-
-fn way_to_lawn(yard: Yard) -> Str {
-  search = yard.search()
-  walks = Distances(yard.garden, yard.dog)
-  var reaches_hole = false, is_cut_off = false
-  for spot, tile in yard.garden {
-    is_in_reach = walks.steps[spot] is not none
-    if is_in_reach and tile == :hole { reaches_hole = true }
-    if not is_in_reach and search.can_dig(spot) { is_cut_off = true }
-  }
-
-  remedy(reaches_hole, is_cut_off)
 }
 
 table remedy(reaches_hole: Bool, is_cut_off: Bool) -> Str {

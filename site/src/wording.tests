@@ -2,6 +2,7 @@ import random
 import ./rules/helpers { at, yard_of }
 import ./rules/outing
 import ./rules/tools { SpotTool }
+import ./rules/yard { Yard }
 
 fn outlook_with(trees: Int) -> Text {
   var garden: Garden = [Tile.lawn; grid.spot_count]
@@ -37,12 +38,14 @@ test "a job of two days is judged by its second morning" {
   ]
 }
 
+fn advice_for(yard: Yard) -> Text { no_challenge(hindrance.find(yard)) }
+
 test "the advice for a garden with no challenge fits what's in the way" {
   var carrying = yard_of("K @ . . . 1 P")
   _ = carrying.dig()
-  expect no_challenge(carrying).contains("Try letting him out to bury it.")
-  expect no_challenge(yard_of("K @ . . . 1")).contains("remembers no landmarks")
-  expect no_challenge(yard_of("K @ 1 P")).contains("raking over some holes")
+  expect advice_for(carrying).contains("Try letting him out to bury it.")
+  expect advice_for(yard_of("K @ . . . 1")).contains("remembers no landmarks")
+  expect advice_for(yard_of("K @ 1 P")).contains("raking over some holes")
 }
 
 // Tries some tools on each spot that `is_wanted` picks, and then sees whether he digs.
@@ -75,7 +78,7 @@ test "with nowhere to dig, he's advised just what would let him dig again" {
       raking_helps = digs_after(yard, [:rake], tile => tile == :hole)
       clearing_helps =
         digs_after(yard, [:rake, :piece(:path)], tile => tile is :piece(_) | :tree(_, _))
-      advice = no_challenge(yard)
+      advice = advice_for(yard)
       expect advice.contains("raking over some holes") == raking_helps
       expect advice.contains("clearing a way") == clearing_helps
       expect advice.contains("raking something up to make lawn")
