@@ -1,5 +1,5 @@
 import ./game { Game }
-import ./helpers { at }
+import ./helpers { placings }
 import ./grid
 
 // Each day's pieces are written as in "pot E4, rose C2", with a slash between days.
@@ -28,11 +28,7 @@ fn play(name: PlotName, answer: Str) -> Game {
       }
     }
 
-    for placing in day.split(',') {
-      [piece, spot] = placing.words().list() else continue
-      game.work(:piece(Piece.from_name(piece) else panic("no such piece")), at(spot))
-    }
-
+    for placing in placings(day) { game.work(:piece(placing.piece), placing.spot) }
     _ = game.let_out()
   }
 
@@ -111,8 +107,8 @@ fn spots_read(name: PlotName, answer: Str, piece: Str, spot: Str) -> List<Text> 
 // Gives each way of reading the hint for the last day of `answer`.
 fn layouts_read(name: PlotName, answer: Str) -> List<Text> {
   var layouts: List<Text> = [""]
-  for placing in (answer.cut('/').1 else answer).split(',') {
-    [piece, spot] = placing.words().list() else panic("it's a piece and a spot")
+  for placing in placings(answer.cut('/').1 else answer) {
+    (piece, spot) = (placing.piece.name, grid.name_of(placing.spot))
     spots = spots_read(name, answer, piece, spot)
     layouts = layouts.flat_map(layout => {
       spots.filter(other => not layout.contains(other)).map(other => "{layout}{piece} {other}, ")

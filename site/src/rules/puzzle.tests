@@ -1,14 +1,7 @@
-import ./helpers { at, yard_of }
+import ./helpers { at, placings, yard_of }
 
-// The answer is written as in "pot E4, rose C2".
 fn puzzle(flags: Str, answer: Str) -> Puzzle {
-  var placings = List<Placing>()
-  for placing in answer.split(',') {
-    [piece, spot] = placing.words().list() else continue
-    placings.push(Placing { piece: Piece.from_name(piece) else panic("no piece"), spot: at(spot) })
-  }
-
-  Puzzle { flags: flags.words().list().map(at), answer: placings }
+  Puzzle { flags: flags.words().list().map(at), answer: placings(answer) }
 }
 
 // His bone is just behind a pot. He digs at D2 first, which is too.

@@ -3,7 +3,8 @@ import ./helpers { at, yard_of }
 import ./plots { PlotName }
 import ./tools { SpotTool }
 
-// These three are a plain model of fairness, from the ticket's words. They don't use puzzle.stet.
+// The functions down to `has_puzzle_of_one_piece` are a plain model of what README.md calls a fair
+// challenge. They don't use the checks in puzzle.stet, so that one slip can't be in both.
 fn with_pieces(yard: Yard, layout: [Placing]) -> Yard {
   var laid = yard
   for placing in layout {
