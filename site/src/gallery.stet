@@ -9,6 +9,7 @@ import ./picture/stage
 import ./play
 import ./rules/game { Game }
 import ./rules/plots { PlotName }
+import ./stories { story_of }
 import ./wording
 
 pub view Gallery(on.close) {
@@ -41,7 +42,7 @@ view PlotButton(name: PlotName, on.choose) {
       aria-hidden="true"
       on.mount={draw_thumbnail(element, play.progress.game_in(name))}
     ></canvas>
-    <span>{name.plot().title}</span>
+    <span>{story_of(name).title}</span>
     if play.progress.rosettes.get(name) is some(rosette) {
       <small class="rosette-{rosette.name}"><Icon name={icons.award}/>{rosette.name}</small>
     }

@@ -3,13 +3,14 @@ import icons { Icon }
 import ./challenges { ChallengeButton, Hints }
 import ./play
 import ./playback
+import ./stories { story_of }
 import ./wording
 
 pub view JobCard() {
-  plot = play.game.plot()
+  story = story_of(play.game.name)
 
   <section class="card stack" aria-label="The job">
-    <h2>{plot.title}</h2>
+    <h2>{story.title}</h2>
     <p>{wording.brief(play.game)}</p>
     <ul class="facts">
       for fact in wording.facts(play.game, playback.is_playing) { <li class="badge">{fact}</li> }
@@ -18,12 +19,12 @@ pub view JobCard() {
     if play.game.challenge is some(open) {
       <Hints key={open.puzzle.answer.map(wording.hint).join(" ")} answer={open.puzzle.answer}/>
     }
-    if plot.job is none {
+    if play.game.plot().job is none {
       <p class="tally"><Icon name={icons.award}/>"Challenges: {wording.tally(play.game.tally)}"</p>
       <p class="muted">{wording.outlook(play.beat.yard.garden)}</p>
     }
-    if plot.job is some(job) and play.game.standing() != :finished {
-      <details key={plot.title}><summary>"A hint"</summary><p>{job.hint}</p></details>
+    if story.hint is some(hint) and play.game.standing() != :finished {
+      <details key={story.title}><summary>"A hint"</summary><p>{hint}</p></details>
     }
   </section>
 }

@@ -2,6 +2,7 @@
 import test_tabs { BrowserTab, becomes_true, css, wait }
 import ./helpers { open_garden, open_own_garden, open_page }
 import ./rules/plots { PlotName }
+import ./stories { story_of }
 
 with test_tabs
 
@@ -48,7 +49,7 @@ test "in any garden and window he sets out in full view, and a picture in view s
   set_time_limit(240s)
   tab = open_page()
   tab.set_frame_rate(2)
-  open_garden(tab, each(PlotName.all).plot().title)
+  open_garden(tab, story_of(each(PlotName.all)).title)
   for (width, height) in windows {
     tab.resize(width, height)
     scroll_and_press(tab, "Let Mungo out", height)

@@ -10,6 +10,7 @@ import ./rules/puzzle { Placing }
 import ./rules/tools { Refusal }
 import ./rules/wildlife { Visitor }
 import ./rules/yard { Appeal, Bone, Outcome }
+import ./stories { story_of }
 
 fn tile_words(tile: Tile) -> Text {
   match tile {
@@ -77,7 +78,7 @@ pub fn describe_dig(dig: Entry) -> Text {
 fn steps(count: Int) -> Text { count.with_noun("step", "steps") }
 
 pub fn brief(game: Game) -> Text {
-  if game.challenge is none { return game.plot().brief }
+  if game.challenge is none { return story_of(game.name).brief }
   var names = game.flags().map(grid.name_of)
   last = names.pop() else panic("a challenge has a flag")
   flags = if names.is_empty() { last } else { "{names.join(", ")} and {last}" }

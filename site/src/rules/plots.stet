@@ -1,15 +1,15 @@
-// The gardens to play in: jobs for the neighbors, each a puzzle, and then one of your own.
+// The gardens to play in: jobs for the neighbors, each a puzzle, and then one of your own. A save
+// is checked against these plans and limits. Their titles, briefs and hints are in stories.stet.
 import json { Json }
 import ./garden { Piece, Species }
 import ./plan { Plan }
 import ./terms { Terms }
 
 // `barrow` has every piece that may be out at once. Using no more than `par` earns a gold rosette.
-pub data Job { barrow: List<Piece>, par: Int, species: Species, days: Int = 1, hint: Text }
-  where days >= 1
+pub data Job { barrow: List<Piece>, par: Int, species: Species, days: Int = 1 } where days >= 1
 
 // Your own garden has no job, and so no limits.
-pub data Plot { title: Text, brief: Text, job: Job?, plan: Plan }
+pub data Plot { job: Job?, plan: Plan }
   where (job is none) == plan.flags.is_empty() and not plan.garden.has(:hole)
 
 pub type PlotName =
@@ -26,28 +26,21 @@ pub type PlotName =
 
 pub PlotName is Json
 
-const plots: List<Plot> = PlotName.all.map(describe)
+const plots: List<Plot> = PlotName.all.map(plot_named)
 
 pub fn PlotName.plot(self) -> read Plot { plots[Int(self)] }
 
 pub fn Plot.terms(self) -> Terms? {
-  Job { barrow, par, species, days, .. } = try @job
+  Job { barrow, par, species, days } = try @job
   Terms { garden: @plan.garden, flags: @plan.flags, barrow, par, species, last_day: days }
 }
 
 pub fn PlotName.next(self) -> PlotName { PlotName.all.get(Int(self) + 1) else :own_garden }
 
-fn describe(name: PlotName) -> Plot {
+fn plot_named(name: PlotName) -> Plot {
   match name {
     :behind_the_pot => Plot {
-      title: "Behind the Pot",
-      brief: "Mrs. Okafor wants an apple tree at the flag, and a tree needs one of Mungo's holes. Make that spot look like the place where he left his bone.",
-      job: Job {
-        barrow: [:pot],
-        par: 1,
-        species: :apple,
-        hint: "The flag is already two steps from a rose. Put the pot just in front of it, at E4.",
-      },
+      job: Job { barrow: [:pot], par: 1, species: :apple },
       plan: Plan("""
         . K . . . . . L L H H
         . @ . . . . . . . . .
@@ -59,14 +52,7 @@ fn describe(name: PlotName) -> Plot {
         """),
     }
     :gnome_from_gnome => Plot {
-      title: "Gnome from Gnome",
-      brief: "Mr. Pugh would like two cherries. When a hole turns out empty, Mungo tries the next look-alike, so one outing can dig both.",
-      job: Job {
-        barrow: [:gnome, :gnome, :lavender, :lavender],
-        par: 3,
-        species: :cherry,
-        hint: "Each flag needs a gnome on its right. A diagonal counts as two steps, so one lavender at F4 serves both.",
-      },
+      job: Job { barrow: [:gnome, :gnome, :lavender, :lavender], par: 3, species: :cherry },
       plan: Plan("""
         R R . . . . . . . K .
         . . . . . . . . . @ .
@@ -78,14 +64,7 @@ fn describe(name: PlotName) -> Plot {
         """),
     }
     :long_way_round => Plot {
-      title: "The Long Way Round",
-      brief: "The vicar's flag is further from the kennel than the bone is, and Mungo always tries the nearer corner first. But he counts his steps on foot.",
-      job: Job {
-        barrow: [:birdbath, :hedge, :hedge],
-        par: 2,
-        species: :maple,
-        hint: "Set the birdbath on the flag's left. Then close the gap in the hedge at E3, so that the bone is the longer walk.",
-      },
+      job: Job { barrow: [:birdbath, :hedge, :hedge], par: 2, species: :maple },
       plan: Plan("""
         L L . . H K . . . . A
         . . . . H @ . . . . .
@@ -97,14 +76,7 @@ fn describe(name: PlotName) -> Plot {
         """),
     }
     :too_many_pots => Plot {
-      title: "Too Many Pots",
-      brief: "Miss Abara's row of pots fools Mungo already. He gives up after four empty holes, well short of her flag. He can't dig through a path, though.",
-      job: Job {
-        barrow: [:pot, :path, :path, :path, :path, :path],
-        par: 4,
-        species: :apple,
-        hint: "Finish the row with your pot, at J4. Then pave three of the six look-alikes, so that the flag is his fourth hole.",
-      },
+      job: Job { barrow: [:pot, :path, :path, :path, :path, :path], par: 4, species: :apple },
       plan: Plan("""
         K . . L L L L L L L .
         @ . . . . . . . . . .
@@ -116,14 +88,7 @@ fn describe(name: PlotName) -> Plot {
         """),
     }
     :one_of_a_kind => Plot {
-      title: "One of a Kind",
-      brief: "The Colonel's birdbath is an antique, and there's no getting another. But if Mungo can't reach a perfect match, he'll settle for half of one.",
-      job: Job {
-        barrow: [:gnome, :gnome, :hedge, :hedge],
-        par: 3,
-        species: :cherry,
-        hint: "Shut the bone in on its two open sides, and put a gnome on the right of each flag. One gnome can do both jobs.",
-      },
+      job: Job { barrow: [:gnome, :gnome, :hedge, :hedge], par: 3, species: :cherry },
       plan: Plan("""
         . K . . . . . . . R R
         . @ . . . . . . . . R
@@ -135,14 +100,7 @@ fn describe(name: PlotName) -> Plot {
         """),
     }
     :parterre => Plot {
-      title: "The Parterre",
-      brief: "Lady Ashcombe wants four cherries in a square. Her garden has two grown trees, and in a garden that old, Mungo remembers three things.",
-      job: Job {
-        barrow: [:pot, :rose, :rose, :lavender, :lavender],
-        par: 3,
-        species: :cherry,
-        hint: "One pot is missing. A lavender in the very middle serves all four flags, and the one at the back right still needs a rose, at I4.",
-      },
+      job: Job { barrow: [:pot, :rose, :rose, :lavender, :lavender], par: 3, species: :cherry },
       plan: Plan("""
         A . . H . K . H . . A
         . . . . . @ . . . . .
@@ -154,14 +112,11 @@ fn describe(name: PlotName) -> Plot {
         """),
     }
     :two_bones => Plot {
-      title: "Two Bones",
-      brief: "The Lindqvist twins want two maples each. Mungo has a bone on either side, and thinks of one each day. You can move your pieces overnight.",
       job: Job {
         barrow: [:gnome, :gnome, :pot, :pot, :rose, :lavender],
         par: 3,
         species: :maple,
         days: 2,
-        hint: "Use the gnomes and the rose on the left today. Pick them up tonight, and use the pots and the lavender on the right.",
       },
       plan: Plan("""
         H H . . . K . . . H H
@@ -174,15 +129,7 @@ fn describe(name: PlotName) -> Plot {
         """),
     }
     :new_tricks => Plot {
-      title: "New Tricks",
-      brief: "The potter has nothing but pots, and Mungo isn't thinking of pots at all. But each time he reburies a bone, he learns its new place afresh.",
-      job: Job {
-        barrow: [:pot, :pot, :pot],
-        par: 2,
-        species: :apple,
-        days: 2,
-        hint: "Today, pots at C5 and B6 steer him into hiding the bone at A6. Tomorrow, move them to I6 and K6 to copy that corner.",
-      },
+      job: Job { barrow: [:pot, :pot, :pot], par: 2, species: :apple, days: 2 },
       plan: Plan("""
         . . . . . . . . . K C
         . . G . . . . . . @ .
@@ -194,14 +141,7 @@ fn describe(name: PlotName) -> Plot {
         """),
     }
     :old_orchard => Plot {
-      title: "The Old Orchard",
-      brief: "Three last trees will complete the orchard. Among so many old ones, Mungo remembers four things, and he'll pass his bone on the way.",
-      job: Job {
-        barrow: [:gnome, :gnome, :rose, :rose, :hedge],
-        par: 4,
-        species: :apple,
-        hint: "Two flags need a gnome, and one rose serves the pair on the right. Then block the way along the front of the pond, with the hedge at F5.",
-      },
+      job: Job { barrow: [:gnome, :gnome, :rose, :rose, :hedge], par: 4, species: :apple },
       plan: Plan("""
         . . . L L . K . . . .
         . A . . . . @ . . M .
@@ -213,8 +153,6 @@ fn describe(name: PlotName) -> Plot {
         """),
     }
     :own_garden => Plot {
-      title: "Your Own Garden",
-      brief: "No flags, no deadline, and a barrow that never empties. Lay it out as you like, and get Mungo to dig you an orchard.",
       job: none,
       plan: Plan("""
         H H H . . K . . . . A
