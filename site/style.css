@@ -9,9 +9,10 @@
 
 html, body { background: light-dark(#f7f1e1, #1d211a); }
 
-/* The garden is as large as it can be while its tools still fit in the window. */
+/* The garden is as large as it can be while its tools still fit in the window. --picture-shape is
+   its width over its height, which app.stet sets from picture/stage.stet. */
 main {
-  --garden-width: max(34rem, calc((100dvh - 12.5rem) * 960 / 690));
+  --garden-width: max(34rem, calc((100dvh - 12.5rem) * var(--picture-shape)));
   --tools-width: 0rem;
   display: grid;
   grid-template-columns: minmax(0, max(var(--garden-width), var(--tools-width))) 21rem;
@@ -41,11 +42,11 @@ h1 { margin: 0 auto 0 0; font-size: 1.7rem; }
   display: block;
   width: min(100%, var(--garden-width));
   /* It's never taller than the window, even with a phone's bars showing. */
-  max-width: calc((100svh - 0.5rem) * 960 / 690);
+  max-width: calc((100svh - 0.5rem) * var(--picture-shape));
   margin-inline: auto;
   /* A browser scrolls by whole pixels, so without this an edge could be left just outside. */
   scroll-margin-block: 0.25rem;
-  aspect-ratio: 960 / 690;
+  aspect-ratio: var(--picture-shape);
   border-radius: 14px;
   box-shadow: 0 3px 14px rgb(50 60 20 / 0.25);
 }

@@ -8,6 +8,7 @@ import ./gallery { Gallery }
 import ./help { Help, Shortcut }
 import ./job_card { Diary, JobCard }
 import ./memory_card { MemoryCard }
+import ./picture/stage
 import ./play
 import ./playback
 import ./rules/game { Game }
@@ -62,6 +63,7 @@ fn obey(shortcut: Shortcut) {
 view Page() {
   <main
     class.own-garden={play.game.name == :own_garden}
+    style.--picture-shape="{stage.width} / {stage.height}"
     on.keydown={if @listener.press(event, help.commands) is some(shortcut) { obey(shortcut) }}
     on.keydown.escape={play.let_go()}
   >

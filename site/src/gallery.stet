@@ -12,6 +12,8 @@ import ./rules/plots { PlotName }
 import ./stories { story_of }
 import ./wording
 
+const thumbnail_width = 384.0
+
 pub view Gallery(on.close) {
   <dialog.Dialog class="gallery" aria-label="Choose a garden" on.close={on.close()}>
     <header class="row">
@@ -37,8 +39,8 @@ view PlotButton(name: PlotName, on.choose) {
 
   <button class="plain choice" aria-current={play.game.name == name} on.click={on.choose()}>
     <canvas
-      width="384"
-      height="276"
+      width={thumbnail_width}
+      height={thumbnail_width * stage.height / stage.width}
       aria-hidden="true"
       on.mount={draw_thumbnail(element, play.progress.game_in(name))}
     ></canvas>

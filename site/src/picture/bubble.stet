@@ -105,7 +105,7 @@ fn sketch(pen: Pen, clue: Clue, index: Int) {
   at(
     pen,
     Point { x: -bone.x.abs() - 42.0, y: -bone.y.abs() - 24.0 },
-    () => marks.badge(pen, index, 17.0, 17.0, 11),
+    () => marks.draw_small_badge(pen, index),
     scale: 2.2,
   )
 }

@@ -7,6 +7,9 @@ import ./brush { Pen, at, block, cream, ink, line, words }
 import ./props
 import ./stage { Point, center_of }
 
+// This is how wide and tall a badge is when its number is at `stage.smallest_text`.
+const smallest_badge = 17.0
+
 // A clue has the same number and color on the lawn, in his bubble and in the list beside it.
 pub table clue_color(index: Int) -> Literal {
   0    => "#b8480f"
@@ -50,13 +53,13 @@ pub fn Likeness.draw_glow(self, pen: Pen) {
 }
 
 // This is how much taller a badge is than at its smallest, to fit its number.
-pub fn extra_height(text_size: Int) -> F64 { F64(text_size - 11) * 0.75 }
+pub fn extra_height(text_size: Int) -> F64 { F64(text_size - stage.smallest_text) * 0.75 }
 
 // The badges stand along the front of the spot. Large ones are narrowed, so that they fit on it and
 // stay apart from the next spot's.
 pub fn Likeness.draw_badges(self, pen: Pen, text_size: Int) {
   count = F64(@fits.count(fits => fits))
-  height = 17.0 + extra_height(text_size)
+  height = smallest_badge + extra_height(text_size)
   width = min(min(height, 23.0), stage.spot_width / count)
   var place = center_of(@spot) + Point { x: (1.0 - count) * width / 2.0, y: 32.0 - height / 2.0 }
   for index, fits in @fits {
@@ -67,8 +70,12 @@ pub fn Likeness.draw_badges(self, pen: Pen, text_size: Int) {
   }
 }
 
+pub fn draw_small_badge(pen: Pen, index: Int) {
+  badge(pen, index, smallest_badge, smallest_badge, stage.smallest_text)
+}
+
 // A narrow badge has squarer corners and no rim at its sides, which would run into its number.
-pub fn badge(pen: Pen, index: Int, width: F64, height: F64, text_size: Int) {
+fn badge(pen: Pen, index: Int, width: F64, height: F64, text_size: Int) {
   (x, y) = (-width / 2.0, -height / 2.0)
   (rim, corner) = if width < height { (0.0, 5.0) } else { (1.2, width / 2.0) }
   block(pen, cream, x - rim, y - 1.2, width + 2.0 * rim, height + 2.4, corner: corner + rim)

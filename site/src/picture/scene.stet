@@ -51,7 +51,7 @@ pub fn Scene.draw_garden(
   dog: Stance,
   growth: Growth,
   seconds: F64,
-  text_size: Int = 11,
+  text_size: Int = stage.smallest_text,
 ) {
   scenery.draw(pen, seconds)
   for likeness in @likenesses { likeness.draw_glow(pen) }

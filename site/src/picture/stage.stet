@@ -8,13 +8,19 @@ pub const spot_height = 70.0
 pub const lawn_left = 40.0
 pub const lawn_top = 170.0
 
+// Text that a player plans by is never smaller than this, either in the picture's units or in
+// pixels on a screen from a phone's up. At its largest, four badges fill a spot.
+pub const smallest_text = 11
+const largest_text = 29
+
 pub data Point { x: F64 = 0.0, y: F64 = 0.0 }
 pub Point is vector
 
-// This is the size of the smallest text that a player plans by, in the picture's units. It's at
-// least 11 pixels on any screen from a phone's up, and stops growing where four badges fill a spot.
+// Gives the size of the text that a player plans by, in the picture's units, for a picture that's
+// shown this many pixels wide.
 pub fn text_size(shown_width: F64) -> Int {
-  (11.0 * width / max(shown_width, 1.0)).ceil().to_int_clamped(11, 29)
+  needed = F64(smallest_text) * width / max(shown_width, 1.0)
+  needed.ceil().to_int_clamped(smallest_text, largest_text)
 }
 
 pub fn center_of(spot: Spot) -> Point {
