@@ -1,9 +1,9 @@
 import test_tabs { css, wait }
-import ./helpers { caption, click_spot, color_of, hover_spot, open_page, pixel_of, use_tool }
+import ./helpers {
+  caption, click_spot, color_of, hover_spot, open_page, pixel_of, terracotta, use_tool,
+}
 
 with test_tabs
-
-const terracotta = "#d2703f"
 
 test "the first garden is drawn from its plan" {
   tab = open_page()

@@ -2,19 +2,11 @@
 // board.tests.
 import test_tabs { BrowserTab, css }
 import ./helpers {
-  at_spot, caption, click_spot, hover_spot, open_garden, open_own_garden, open_page, pixel_of,
-  play_a_day, use_tool,
+  at_spot, at_spots, caption, click_spot, hover_spot, open_garden, open_own_garden, open_page,
+  pick_move_by_key, pixel_of, play_a_day, saved_text, use_tool,
 }
 
 with test_tabs
-
-fn at_spots(tab: BrowserTab, names: Str) -> List<Text> {
-  names.words().list().map(name => at_spot(tab, name))
-}
-
-fn saved_text(tab: BrowserTab) -> Text {
-  tab.stored(:local, "terrier") else panic("nothing was saved")
-}
 
 test "a moved pot takes no day and changes no memory, and so he's fooled by it" {
   set_time_limit(120s)
@@ -114,7 +106,7 @@ test "a move is made by keys alone, and letting him out lets go of what's in han
   set_time_limit(120s)
   tab = open_own_garden()
   tab.focus(css("#garden"))
-  for _ in 0..12 { tab.press("t") }
+  pick_move_by_key(tab)
   for key in "right down down down down enter down enter".words() { tab.press(key) }
   expect caption(tab) == "G7: lavender."
   tab.press("enter")
@@ -350,7 +342,9 @@ test "a drag that ends outside the garden, or is interrupted, moves and picks up
     :undo => tab.press("ctrl+z")
     :another_tab => {
       use_tool(open_page(), "Hedge", "B7")
-      for _ in 0..12 { tab.press("t") }
+
+      // Following that tab has put Move down, and the mouse is still in the middle of its drag.
+      pick_move_by_key(tab)
     }
     :outing => for key in ["m", "s"] { tab.press(key) }
   }

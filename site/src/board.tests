@@ -1,18 +1,15 @@
 // These read back the parts of the picture that a player plans by.
 import test_tabs { BrowserTab, wait }
 import ./helpers {
-  at_spot, color_of, hover_spot, open_garden, open_own_garden, open_page, play_a_day, use_tool,
+  at_spot, color_of, first_clue, glows, hover_spot, open_garden, open_own_garden, open_page,
+  play_a_day, second_clue, shows_flag, use_tool,
 }
 
 with test_tabs
 
 const bone_white = "#fffaf0"
 const dark_lawn = "#91c261"
-const flag_orange = "#ff7a33"
 const gnome_hat = "#dc3b34"
-const glow = "#f3e47e"
-const first_clue = "#b8480f"
-const second_clue = "#2563b0"
 const move_yellow = "#f7c843"
 const tick_green = "#2f8a3c"
 const cross_red = "#c9362c"
@@ -20,20 +17,23 @@ const cross_red = "#c9362c"
 test "the flags are drawn, and today's bone is brighter than tomorrow's" {
   tab = open_page()
   open_garden(tab, "Two Bones")
-  for flag in ["D3", "H3", "E6", "G6"] {
-    expect color_of(tab, flag, across: 7.0, down: -27.0) == flag_orange
-  }
+  for flag in ["D3", "H3", "E6", "G6"] { expect shows_flag(tab, flag) }
 
   expect color_of(tab, "B6", across: 6.0, down: -5.0) == bone_white
   expect color_of(tab, "J6", across: 6.0, down: -5.0) != bone_white
 }
 
+// A ring in the second clue's color goes round the landmark that makes that clue true.
+fn has_second_ring(tab: BrowserTab, name: Str) -> Bool {
+  color_of(tab, name, across: 18.0, down: -33.0) == second_clue
+}
+
 test "the ring goes round the rose that matches the spot at the cursor" {
   tab = open_page()
-  expect color_of(tab, "K5", across: 18.0, down: -33.0) == second_clue
+  expect has_second_ring(tab, "K5")
   hover_spot(tab, "E3")
-  expect color_of(tab, "K5", across: 18.0, down: -33.0) != second_clue
-  expect color_of(tab, "G3", across: 18.0, down: -33.0) == second_clue
+  expect not has_second_ring(tab, "K5")
+  expect has_second_ring(tab, "G3")
 }
 
 test "a bone that's shut in stops glowing, and his bubble crosses off the clue that he does without" {
@@ -43,10 +43,10 @@ test "a bone that's shut in stops glowing, and his bubble crosses off the clue t
 
   // For "just left of a gnome", the bubble has the gnome on the right.
   expect color_of(tab, "D1", down: -137.0) == gnome_hat
-  expect color_of(tab, "H4", across: -25.0, down: -22.0) == glow
+  expect glows(tab, "H4")
   use_tool(tab, "Gnome", "G4")
   use_tool(tab, "Hedge", "H5")
-  expect color_of(tab, "H4", across: -25.0, down: -22.0) != glow
+  expect not glows(tab, "H4")
 
   tab.click("Let Mungo out")
   wait(1500ms)
@@ -102,7 +102,7 @@ test "on a phone, four badges fill the front of their spot and leave its bone in
 
   // This is just above the numbers, where the badges don't reach on a large screen.
   expect [-30.0, -10.0, 10.0, 30.0].map(across => color_of(tab, "D6", across: across, down: 5.0))
-    == ["#b8480f", second_clue, "#8a3fa8", "#11705f"]
+    == [first_clue, second_clue, "#8a3fa8", "#11705f"]
   expect color_of(tab, "D6", across: -10.0, down: -13.5) == bone_white
 }
 
@@ -170,7 +170,7 @@ test "the ring round a landmark goes with it to where it would be moved" {
   set_time_limit(120s)
   tab = open_own_garden()
   use_tool(tab, "Move", "B3")
-  expect color_of(tab, "E4", across: 18.0, down: -33.0) != second_clue
+  expect not has_second_ring(tab, "E4")
   hover_spot(tab, "E4")
-  expect color_of(tab, "E4", across: 18.0, down: -33.0) == second_clue
+  expect has_second_ring(tab, "E4")
 }

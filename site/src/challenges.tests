@@ -1,15 +1,11 @@
 import test_tabs { BrowserTab, css }
 import ./helpers {
-  at_spot, caption, click_spot, color_of, open_garden, open_own_garden, open_page, play_a_day,
-  use_tool,
+  at_spot, at_spots, badge_color, caption, click_spot, glows, open_garden, open_own_garden,
+  open_page, play_a_day, second_clue, shows_flag, use_tool,
 }
 import ./rules/garden { Piece }
 
 with test_tabs
-
-const flag_orange = "#ff7a33"
-const glow = "#f3e47e"
-const second_clue = "#2563b0"
 
 // These are the spots that the card asks for.
 fn flags(tab: BrowserTab) -> List<Text> {
@@ -56,7 +52,7 @@ test "a challenge is set, won by its hints, and reopened by Undo" {
   set_time_limit(120s)
   tab = open_own_garden()
   tab.click("Set me a challenge")
-  expect flags(tab) == ["F6"] and color_of(tab, "F6", across: 7.0, down: -27.0) == flag_orange
+  expect flags(tab) == ["F6"] and shows_flag(tab, "F6")
   expect tab.texts(css(".facts li")) == ["Day 1", "0 of 1 planted", "Gold: 2 pieces"]
   expect tab.texts(css(".tool small")) == ["1 left", "1 left", "1 left", "1 left"]
   expect_bones(tab, "C4 J3 H6")
@@ -64,15 +60,13 @@ test "a challenge is set, won by its hints, and reopened by Undo" {
   win_by_hints(tab)
   expect tab.is_visible("A gold rosette! You fooled him with 2 pieces.")
   expect tally(tab) == "Challenges: 1 win, 1 gold"
-  expect ["F6", "F7", "E5"].map(name => at_spot(tab, name))
-    == ["F6: a young cherry tree", "F7: lawn", "E5: lawn"]
+  expect at_spots(tab, "F6 F7 E5") == ["F6: a young cherry tree", "F7: lawn", "E5: lawn"]
   expect tab.count(css(".tool")) == 13 and tab.count(css(".tool small")) == 0
 
   // The pond isn't in the barrow, so Undo has to put that tool down.
   use_tool(tab, "Pond", "")
   tab.click("Undo")
-  expect ["F6", "F7", "E5"].map(name => at_spot(tab, name))
-    == ["F6: a hole with a flag", "F7: a pot", "E5: a rose"]
+  expect at_spots(tab, "F6 F7 E5") == ["F6: a hole with a flag", "F7: a pot", "E5: a rose"]
   expect tally(tab) == "Challenges: 0 wins, 0 golds" and tab.is_visible("Give up")
   expect tab.texts(css(".tool[aria-pressed=true]")) == ["Apple tree"]
   for _ in 0..4 { tab.click("Undo") }
@@ -195,16 +189,16 @@ test "hedged in, he gets no challenge, and the page says what to try and changes
   set_time_limit(120s)
   advice = "There's no fair challenge here just now. Mungo has no lawn in reach to dig. Try clearing a way from his mat."
   tab = open_own_garden()
-  expect color_of(tab, "C4", across: -25.0, down: -22.0) == glow
-  expect color_of(tab, "D3", across: 6.0, down: 22.0) == second_clue
+  expect glows(tab, "C4")
+  expect badge_color(tab, "D3") == second_clue
   use_tool(tab, "Rake", "F3")
   use_tool(tab, "Hedge", "E2 G2 F3")
   tab.click("Set me a challenge")
   expect tab.is_visible(advice) and flags(tab).is_empty()
-  expect color_of(tab, "C4", across: -25.0, down: -22.0) != glow
-  dimmed = color_of(tab, "D3", across: 6.0, down: 22.0)
+  expect not glows(tab, "C4")
+  dimmed = badge_color(tab, "D3")
   tab.click("Mark the spots that match")
-  expect dimmed != second_clue and dimmed != color_of(tab, "D3", across: 6.0, down: 22.0)
+  expect dimmed != second_clue and dimmed != badge_color(tab, "D3")
   tab.click("Undo")
   expect at_spot(tab, "F3") == "F3: lawn" and not tab.is_visible(advice)
 }

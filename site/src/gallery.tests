@@ -1,5 +1,8 @@
 import test_tabs { BrowserTab, css, role }
-import ./helpers { caption, click_spot, hover_spot, open_garden, open_page, play_a_day, use_tool }
+import ./helpers {
+  caption, click_spot, hover_spot, open_garden, open_own_garden, open_page, play_a_day, saved_text,
+  store_save, use_tool,
+}
 
 with test_tabs
 
@@ -19,8 +22,7 @@ test "a rosette is kept after starting over, and after a reload" {
 }
 
 test "a reload in the middle of an outing comes back to the next morning" {
-  tab = open_page()
-  open_garden(tab, "Your Own Garden")
+  tab = open_own_garden()
   tab.click("Let Mungo out")
   tab.reload()
   expect tab.texts(css(".facts li")) == ["Day 2", "1 tree", "3 bones"]
@@ -55,8 +57,7 @@ test "going back a day is advised just when it's on offer, however a lost job is
 }
 
 test "leaving a garden ends its outing and puts down its tool" {
-  tab = open_page()
-  open_garden(tab, "Your Own Garden")
+  tab = open_own_garden()
   use_tool(tab, "Pond", "A7")
   tab.click("Let Mungo out")
   open_garden(tab, "Behind the Pot")
@@ -74,8 +75,7 @@ test "starting over can be undone" {
 }
 
 test "a stray press of Start over doesn't cost you your own garden" {
-  tab = open_page()
-  open_garden(tab, "Your Own Garden")
+  tab = open_own_garden()
   click_spot(tab, "A7")
   tab.click("Start over")
   tab.press("escape")
@@ -98,16 +98,17 @@ test "two tabs share a garden, and one can't undo the other's work" {
   expect second.is_visible("Behind the Pot") and second.is_enabled("Undo")
 }
 
+fn reload_with_edited_save(tab: BrowserTab, from: Str, to: Str) {
+  saved = saved_text(tab)
+  expect saved.contains(from)
+  store_save(tab, saved.replace(from, to))
+  tab.reload()
+}
+
 test "a save that has been given an extra bone is refused" {
   tab = open_page()
   click_spot(tab, "E4")
-  saved = tab.stored(:local, "terrier") else panic("nothing was saved")
-  tab.store(
-    :local,
-    "terrier",
-    saved.replace(`"bones":[`, `"bones":[{"place":{"buried":2},"memory":[]},`),
-  )
-  tab.reload()
+  reload_with_edited_save(tab, `"bones":[`, `"bones":[{"place":{"buried":2},"memory":[]},`)
   expect tab.is_visible("He's thinking of the bone at I5.")
   expect tab.texts(css(".tool small")) == ["1 left"]
 }
@@ -118,13 +119,6 @@ test "a step that was undone stays undone after a reload" {
   tab.click("Undo")
   tab.reload()
   expect tab.texts(css(".tool small")) == ["1 left"]
-}
-
-fn reload_with_edited_save(tab: BrowserTab, from: Str, to: Str) {
-  saved = tab.stored(:local, "terrier") else panic("nothing was saved")
-  expect saved.contains(from)
-  tab.store(:local, "terrier", saved.replace(from, to))
-  tab.reload()
 }
 
 test "a garden whose save is refused starts afresh, and the others keep their rosettes and trees" {
@@ -166,7 +160,7 @@ test "the notice shows just if something is lost, wherever the damage is and how
   tab = open_page()
   open_garden(tab, "Two Bones")
   open_garden(tab, "Your Own Garden")
-  saved = tab.stored(:local, "terrier") else panic("nothing was saved")
+  saved = saved_text(tab)
   (text, damage) = each(
     (saved.replace(`"days_gone":0`, `"days_gone":1`), Damage.nothing),
     (saved.replace(`"name":"own_garden"`, `"name":"maze"`), Damage.part),
@@ -178,7 +172,7 @@ test "the notice shows just if something is lost, wherever the damage is and how
   expect text != saved and not tab.is_visible(damage_notice)
 
   // A tab that's open keeps its own copy if it can read none of the text, and so loses nothing.
-  tab.store(:local, "terrier", text)
+  store_save(tab, text)
   expect tab.is_visible(damage_notice) == (damage == :part)
   tab.reload()
   expect tab.is_visible(damage_notice) == (damage != :nothing)
@@ -202,8 +196,7 @@ test "a save that has moved his home off the mat is refused, and he can still be
 
 test "two tabs that let him out at once play one day each, and the first stops acting its own" {
   set_time_limit(120s)
-  first = open_page()
-  open_garden(first, "Your Own Garden")
+  first = open_own_garden()
   second = open_page()
   first.click("Let Mungo out")
   expect first.is_visible("Skip to morning")
@@ -235,7 +228,7 @@ const older_save: Str = embed "save_before_challenges.json"
 test "an older save opens as it was, and its lost job just names the flags" {
   set_time_limit(120s)
   tab = open_page()
-  tab.store(:local, "terrier", older_save)
+  store_save(tab, older_save)
   tab.reload()
   expect not tab.is_visible(damage_notice)
   expect tab.texts(css(".facts li")) == ["Day 5", "2 trees", "3 bones"]

@@ -1,5 +1,15 @@
-import test_tabs { BrowserTab, TestColor, css, open_blank_tab, role, wait }
+// What the page tests share: opening it, playing it, and reading it back.
+import test_tabs { BrowserTab, css, open_blank_tab, wait }
 import ./rules/helpers { at }
+
+pub const first_clue = "#b8480f"
+pub const second_clue = "#2563b0"
+pub const terracotta = "#d2703f"
+
+const deep_hole = "#38251a"
+const flag_orange = "#ff7a33"
+const glow = "#f3e47e"
+const save_key = "terrier"
 
 // A low frame rate keeps the tests quick.
 pub fn open_page() -> BrowserTab {
@@ -9,7 +19,8 @@ pub fn open_page() -> BrowserTab {
   tab
 }
 
-// Gives the pixel that's `across` and `down` from the middle of a spot, in the picture's units.
+// Gives the pixel that's `across` and `down` from the middle of a spot, in the picture's units. The
+// sizes are written out, so that a slip in stage.stet isn't repeated here.
 pub fn pixel_of(tab: BrowserTab, name: Str, across: F64 = 0.0, down: F64 = 0.0) -> (F64, F64) {
   scale = tab.bounding_box(css("#garden")).width / 960.0
   x = 80.0 + F64(at(name) % 11) * 80.0 + across
@@ -40,6 +51,24 @@ pub fn color_of(tab: BrowserTab, name: Str, across: F64 = 0.0, down: F64 = 0.0) 
   "#{color.r.hex(2)}{color.g.hex(2)}{color.b.hex(2)}"
 }
 
+// This looks at the spot's back left corner, clear of any bone, flag or badge.
+pub fn glows(tab: BrowserTab, name: Str) -> Bool {
+  color_of(tab, name, across: -25.0, down: -22.0) == glow
+}
+
+// This is the color of a spot's only badge, beside its number.
+pub fn badge_color(tab: BrowserTab, name: Str) -> Text {
+  color_of(tab, name, across: 6.0, down: 22.0)
+}
+
+pub fn shows_flag(tab: BrowserTab, name: Str) -> Bool {
+  color_of(tab, name, across: 7.0, down: -27.0) == flag_orange
+}
+
+pub fn shows_hole(tab: BrowserTab, name: Str) -> Bool {
+  color_of(tab, name, down: 12.0) == deep_hole
+}
+
 pub fn caption(tab: BrowserTab) -> Text { tab.texts(css(".caption")).join("") }
 
 pub fn play_a_day(tab: BrowserTab) {
@@ -62,4 +91,22 @@ pub fn at_spot(tab: BrowserTab, name: Str) -> Text {
   tab.hover(css("h1"))
   hover_spot(tab, name)
   caption(tab).cut('.').0
+}
+
+pub fn at_spots(tab: BrowserTab, names: Str) -> List<Text> {
+  names.words().list().map(name => at_spot(tab, name))
+}
+
+pub fn saved_text(tab: BrowserTab) -> Text {
+  tab.stored(:local, save_key) else panic("nothing was saved")
+}
+
+// The page hears this as another tab's write.
+pub fn store_save(tab: BrowserTab, text: Str) { tab.store(:local, save_key, text) }
+
+// Your own garden starts with the first of its thirteen tools picked. T picks the next, and Move is
+// the last.
+pub fn pick_move_by_key(tab: BrowserTab) {
+  for _ in 0..12 { tab.press("t") }
+  expect tab.texts(css(".tool[aria-pressed=true]")) == ["Move"]
 }

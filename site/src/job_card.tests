@@ -1,16 +1,18 @@
 import test_tabs { BrowserTab, becomes_true, css, wait }
-import ./helpers { caption, click_spot, color_of, open_garden, open_page, play_a_day, use_tool }
+import ./helpers {
+  caption, click_spot, color_of, open_garden, open_own_garden, open_page, play_a_day, shows_hole,
+  use_tool,
+}
 
 with test_tabs
 
 const cherry_blossom = "#f0a1be"
-const deep_hole = "#38251a"
 
 test "the first job, watched from start to finish" {
   tab = open_page()
   click_spot(tab, "E4")
   tab.click("Let Mungo out")
-  expect color_of(tab, "E3", down: 12.0) != deep_hole
+  expect not shows_hole(tab, "E3")
   expect becomes_true(
     5s,
     () => tab.texts(css(".diary li")) == ["E3: nothing there (2 of 2 clues, 4 steps)"],
@@ -22,7 +24,7 @@ test "the first job, watched from start to finish" {
     "I5: found a bone (2 of 2 clues, 6 steps)",
     "I3: buried it again (1 of 2 clues, 2 steps)",
   ]
-  expect color_of(tab, "E3", down: 12.0) == deep_hole
+  expect shows_hole(tab, "E3")
 
   // The sapling has been picked for the player.
   click_spot(tab, "E3")
@@ -35,9 +37,9 @@ test "after a miss, going back a day keeps the layout and closes the holes" {
   click_spot(tab, "D4")
   play_a_day(tab)
   expect tab.is_visible("Time's up, and there's no hole at E3.")
-  expect color_of(tab, "I5", down: 12.0) == deep_hole
+  expect shows_hole(tab, "I5")
   tab.click("Go back a day")
-  expect color_of(tab, "I5", down: 12.0) != deep_hole
+  expect not shows_hole(tab, "I5")
   expect tab.texts(css(".tool small")) == ["0 left"] and tab.count(css(".diary li")) == 0
 }
 
@@ -55,8 +57,7 @@ test "the garden can't be changed while he's out, and Undo calls him back" {
 
 test "a tree in your own garden grows up, and then his memories get longer" {
   set_time_limit(120s)
-  tab = open_page()
-  open_garden(tab, "Your Own Garden")
+  tab = open_own_garden()
   play_a_day(tab)
   use_tool(tab, "Cherry tree", "C4")
   expect caption(tab) == "C4: a young cherry tree."
@@ -84,8 +85,7 @@ test "a tree in your own garden grows up, and then his memories get longer" {
 
 test "hedged in, he goes home early, and the page says why" {
   excuse = "He went home early, with no lawn left in reach."
-  tab = open_page()
-  open_garden(tab, "Your Own Garden")
+  tab = open_own_garden()
   use_tool(tab, "Rake", "F3")
   use_tool(tab, "Hedge", "E2 G2 F3")
   play_a_day(tab)
@@ -108,8 +108,7 @@ test "only the flags that he missed are named" {
 }
 
 test "while he's out in your own garden, neither a tool nor a second outing changes it" {
-  tab = open_page()
-  open_garden(tab, "Your Own Garden")
+  tab = open_own_garden()
   tab.click("Let Mungo out")
   click_spot(tab, "A7")
   tab.press("m")
