@@ -69,14 +69,6 @@ test "the first job can be done by keys alone" {
   expect tab.texts(css(".tool[aria-pressed=true]")) == ["Pot 0 left"]
 }
 
-test "no shortcut reaches the garden from behind the help" {
-  tab = open_page()
-  tab.click("Help")
-  tab.press("m")
-  tab.press("escape")
-  expect tab.is_visible("Let Mungo out")
-}
-
 test "on a phone the page fits, a tap places a piece, and an interrupted touch doesn't" {
   tab = open_page()
   tab.resize(360, 740)

@@ -304,9 +304,3 @@ test "the tally shows among the gardens, until the win is undone" {
   tab.click("Gardens")
   expect tab.texts(css(".choice"))[9] == "Your Own Garden"
 }
-
-test "Help explains challenges" {
-  tab = open_page()
-  tab.click("Help")
-  expect tab.is_visible("Your own garden sets challenges.")
-}

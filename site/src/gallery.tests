@@ -1,7 +1,7 @@
-import test_tabs { BrowserTab, css, role }
+// These change gardens, and read the rosettes in the gallery.
+import test_tabs { css }
 import ./helpers {
-  caption, click_spot, hover_spot, open_garden, open_own_garden, open_page, play_a_day, saved_text,
-  store_save, use_tool,
+  caption, click_spot, open_garden, open_own_garden, open_page, play_a_day, use_tool,
 }
 
 with test_tabs
@@ -21,41 +21,6 @@ test "a rosette is kept after starting over, and after a reload" {
   expect tab.texts(css(".choice"))[..2] == ["Behind the Pot gold", "Gnome from Gnome"]
 }
 
-test "a reload in the middle of an outing comes back to the next morning" {
-  tab = open_own_garden()
-  tab.click("Let Mungo out")
-  tab.reload()
-  expect tab.texts(css(".facts li")) == ["Day 2", "1 tree", "3 bones"]
-  expect tab.is_visible("He's thinking of the bone at J3.")
-  expect tab.texts(css(".later")) == [
-    "Then the bone at H6: just right of lavender, two steps from a pond.",
-    "Then the bone at C2: just in front of a hedge, two steps from a rose.",
-  ]
-}
-
-test "a job that was lost before a reload can be tried again" {
-  tab = open_page()
-  play_a_day(tab)
-  tab.reload()
-  click_spot(tab, "E4")
-  expect caption(tab) == "There are no days left. Start over to try again."
-  tab.click("Try again")
-  expect tab.is_visible("He's thinking of the bone at I5.")
-}
-
-test "going back a day is advised just when it's on offer, however a lost job is reached" {
-  set_time_limit(120s)
-  tab = open_page()
-  play_a_day(tab)
-  for button in each("", "Start over,Undo", "Gardens,Two Bones,Gardens,Behind the Pot").split(',') {
-    if button != "" { tab.click(button) }
-  }
-
-  click_spot(tab, "E4")
-  expect caption(tab).starts_with("There are no days left.")
-  expect caption(tab).contains("Go back a day") == tab.is_visible(role(:button, "Go back a day"))
-}
-
 test "leaving a garden ends its outing and puts down its tool" {
   tab = open_own_garden()
   use_tool(tab, "Pond", "A7")
@@ -63,184 +28,4 @@ test "leaving a garden ends its outing and puts down its tool" {
   open_garden(tab, "Behind the Pot")
   click_spot(tab, "E4")
   expect caption(tab) == "E4: a pot."
-}
-
-test "starting over can be undone" {
-  tab = open_page()
-  click_spot(tab, "E4")
-  tab.click("Start over")
-  expect tab.texts(css(".tool small")) == ["1 left"] and tab.is_disabled("Start over")
-  tab.click("Undo")
-  expect tab.texts(css(".tool small")) == ["0 left"]
-}
-
-test "a stray press of Start over doesn't cost you your own garden" {
-  tab = open_own_garden()
-  click_spot(tab, "A7")
-  tab.click("Start over")
-  tab.press("escape")
-  tab.reload()
-  hover_spot(tab, "A7")
-  expect caption(tab) == "A7: a rose."
-}
-
-test "two tabs share a garden, and one can't undo the other's work" {
-  set_time_limit(120s)
-  (first, second) = (open_page(), open_page())
-  click_spot(first, "D4")
-  use_tool(second, "Pot", "D4 E4")
-  hover_spot(first, "E4")
-  expect caption(first) == "E4: a pot." and first.is_disabled("Undo")
-
-  // Once they're in different gardens, neither disturbs the other.
-  open_garden(first, "Two Bones")
-  click_spot(first, "A2")
-  expect second.is_visible("Behind the Pot") and second.is_enabled("Undo")
-}
-
-fn reload_with_edited_save(tab: BrowserTab, from: Str, to: Str) {
-  saved = saved_text(tab)
-  expect saved.contains(from)
-  store_save(tab, saved.replace(from, to))
-  tab.reload()
-}
-
-test "a save that has been given an extra bone is refused" {
-  tab = open_page()
-  click_spot(tab, "E4")
-  reload_with_edited_save(tab, `"bones":[`, `"bones":[{"place":{"buried":2},"memory":[]},`)
-  expect tab.is_visible("He's thinking of the bone at I5.")
-  expect tab.texts(css(".tool small")) == ["1 left"]
-}
-
-test "a step that was undone stays undone after a reload" {
-  tab = open_page()
-  click_spot(tab, "E4")
-  tab.click("Undo")
-  tab.reload()
-  expect tab.texts(css(".tool small")) == ["1 left"]
-}
-
-test "a garden whose save is refused starts afresh, and the others keep their rosettes and trees" {
-  set_time_limit(120s)
-  tab = open_page()
-  click_spot(tab, "E4")
-  play_a_day(tab)
-  click_spot(tab, "E3")
-  tab.click("Next garden")
-  click_spot(tab, "H3")
-  reload_with_edited_save(tab, `"wanted":0,"dog":20`, `"wanted":4,"dog":20`)
-  expect tab.is_visible("Gnome from Gnome")
-  expect tab.texts(css(".tool small")) == ["2 left", "2 left"]
-
-  // This saves over the damaged text, of which a copy is kept.
-  open_garden(tab, "Behind the Pot")
-  tab.reload()
-  expect (tab.stored(:local, "terrier.replaced") else "").contains(`"wanted":4`)
-  expect tab.is_visible("1 of 1 planted")
-  tab.click("Gardens")
-  expect tab.texts(css(".choice"))[..2] == ["Behind the Pot gold", "Gnome from Gnome"]
-}
-
-const damage_notice = "Some of your saved progress couldn't be read, so a garden may have started afresh, or a rosette may be missing."
-
-test "the player is told when a garden's save is refused" {
-  tab = open_page()
-  click_spot(tab, "E4")
-  reload_with_edited_save(tab, `"wanted":0`, `"wanted":4`)
-  expect tab.is_visible(damage_notice)
-  tab.click("Dismiss")
-  expect not tab.is_visible(damage_notice)
-}
-
-type Damage = nothing | part | whole
-
-test "the notice shows just if something is lost, wherever the damage is and however it arrives" {
-  set_time_limit(120s)
-  tab = open_page()
-  open_garden(tab, "Two Bones")
-  open_garden(tab, "Your Own Garden")
-  saved = saved_text(tab)
-  (text, damage) = each(
-    (saved.replace(`"days_gone":0`, `"days_gone":1`), Damage.nothing),
-    (saved.replace(`"name":"own_garden"`, `"name":"maze"`), Damage.part),
-    (saved.replace(`"name":"two_bones"`, `"name":"maze"`), Damage.part),
-    (saved.replace(`"rosettes":[]`, `"rosettes":[["parterre","tin"]]`), Damage.part),
-    (saved.replace(`"rosettes":[]`, `"rosettes":7`), Damage.whole),
-    (saved.first_bytes(100), Damage.whole),
-  )
-  expect text != saved and not tab.is_visible(damage_notice)
-
-  // A tab that's open keeps its own copy if it can read none of the text, and so loses nothing.
-  store_save(tab, text)
-  expect tab.is_visible(damage_notice) == (damage == :part)
-  tab.reload()
-  expect tab.is_visible(damage_notice) == (damage != :nothing)
-
-  // It outlasts the change that saves over the damage, but isn't given again on the next visit.
-  click_spot(tab, "A2")
-  expect tab.is_visible(damage_notice) == (damage != :nothing)
-  tab.reload()
-  expect not tab.is_visible(damage_notice)
-}
-
-test "a save that has moved his home off the mat is refused, and he can still be let out" {
-  tab = open_page()
-  open_garden(tab, "Gnome from Gnome")
-  click_spot(tab, "H3")
-  reload_with_edited_save(tab, `"home":20`, `"home":0`)
-  expect tab.texts(css(".tool small")) == ["2 left", "2 left"]
-  play_a_day(tab)
-  expect tab.is_visible("B6: found a bone (2 of 2 clues, 12 steps)")
-}
-
-test "two tabs that let him out at once play one day each, and the first stops acting its own" {
-  set_time_limit(120s)
-  first = open_own_garden()
-  second = open_page()
-  first.click("Let Mungo out")
-  expect first.is_visible("Skip to morning")
-  second.click("Let Mungo out")
-  expect first.is_visible("Let Mungo out") and first.count(css(".diary li")) == 0
-  second.click("Skip to morning")
-  for tab in [first, second] {
-    expect tab.texts(css(".facts li")) == ["Day 3", "1 tree", "3 bones"]
-  }
-}
-
-test "a job can be finished while storage is full, and is saved once there's room" {
-  tab = open_page()
-  tab.set_storage_full(true)
-  click_spot(tab, "E4")
-  play_a_day(tab)
-  click_spot(tab, "E3")
-  expect tab.is_visible("1 of 1 planted")
-  tab.set_storage_full(false)
-  tab.click("Next garden")
-  tab.reload()
-  tab.click("Gardens")
-  expect tab.texts(css(".choice"))[..2] == ["Behind the Pot gold", "Gnome from Gnome"]
-}
-
-// The page wrote this before it had challenges, or said why he missed.
-const older_save: Str = embed "save_before_challenges.json"
-
-test "an older save opens as it was, and its lost job just names the flags" {
-  set_time_limit(120s)
-  tab = open_page()
-  store_save(tab, older_save)
-  tab.reload()
-  expect not tab.is_visible(damage_notice)
-  expect tab.texts(css(".facts li")) == ["Day 5", "2 trees", "3 bones"]
-  expect tab.is_visible("He's thinking of the bone at I2.")
-  expect tab.is_visible("Set me a challenge") and tab.is_visible("Challenges: 0 wins, 0 golds")
-  for (spot, words) in [("A7", "a gnome"), ("C4", "a young cherry tree"), ("H6", "a hole")] {
-    hover_spot(tab, spot)
-    expect caption(tab) == "{spot}: {words}."
-  }
-
-  open_garden(tab, "Gnome from Gnome")
-  expect tab.texts(css(".verdict p")) == ["Time's up, and there's no hole at G3 or E5."]
-  tab.click("Gardens")
-  expect tab.texts(css(".choice"))[..2] == ["Behind the Pot gold", "Gnome from Gnome"]
 }

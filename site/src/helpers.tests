@@ -110,3 +110,8 @@ pub fn pick_move_by_key(tab: BrowserTab) {
   for _ in 0..12 { tab.press("t") }
   expect tab.texts(css(".tool[aria-pressed=true]")) == ["Move"]
 }
+
+// This is the pot that your own garden starts with.
+pub fn is_pot_in_hand(tab: BrowserTab) -> Bool {
+  caption(tab).starts_with("In hand: a pot from C5.")
+}
